@@ -1,0 +1,85 @@
+// A worker's rhythm: a pattern of footfalls and rests, one to a beat, that repeats for ever.
+import random
+
+pub type Foot = left | right
+
+pub type Rhythm { pub readonly steps: List<Foot?> }
+  claim @steps.any(step => step is not none)
+
+pub table RhythmError | message: LogLine {
+  unknown_step        | "a rhythm is made of L, R and . for a rest"
+  no_footfall         | "a rhythm needs at least one L or R"
+}
+
+// Reads a pattern such as "L.R.", in either case.
+pub fn parse(pattern: Str) -> Rhythm {
+  var steps = List<Foot?>()
+  for letter in pattern.bytes {
+    steps.push(match letter {
+      'L' | 'l' => :left
+      'R' | 'r' => :right
+      '.' => none
+      else => fail RhythmError.unknown_step
+    })
+  }
+
+  if not steps.any(step => step is not none) { fail RhythmError.no_footfall }
+  Rhythm { steps }
+}
+
+pub fn Rhythm.pattern(self) -> Text {
+  letters = @steps.map(step => match step {
+    some(:left) => "L"
+    some(:right) => "R"
+    none => "."
+  })
+
+  letters.join("")
+}
+
+// Returns the foot that comes down on this beat, or none if it's a rest.
+pub fn Rhythm.foot_at(self, beat: Int) -> Foot? { @steps[beat.floor_mod(@steps.size)] }
+
+pub fn Rhythm.falls_on(self, beat: Int) -> Bool { @foot_at(beat) is not none }
+
+// Returns the first footfall that's on or after this beat.
+pub fn Rhythm.next_footfall(self, from: Int) -> Int {
+  claim result >= from and @falls_on(result)
+  claim every beat in from..result { not @falls_on(beat) }
+
+  var beat = from
+  while not @falls_on(beat) { beat += 1 }
+  beat
+}
+
+// Returns the most beats that anyone has to wait for a footfall.
+pub fn Rhythm.longest_rest(self) -> Int {
+  var longest = 0
+  for beat in 0..@steps.size {
+    if @falls_on(beat) { longest = max(longest, @next_footfall(beat + 1) - beat - 1) }
+  }
+
+  longest
+}
+
+// These all fit in 24 beats, so that a loop stays short, and none is twice as busy as another.
+const repertoire: List<Text> = [
+  "L.R.", "LR.", "LR..", "L.LR.R", "L..R..L.R.R.", "LL.RR.", "L.RL.R..", "LR.L.R..",
+  "L.R.LRL.", "L..RL.R.", "LRLR..L..R..", "L.RR..", "LRL.R.L.",
+]
+
+// Deals rhythms from the repertoire, and repeats none until it has run out.
+pub fn deal(edit rng: random.Rng, count: Int) -> List<Rhythm> {
+  var rhythms = List<Rhythm>(), deck = List<Text>()
+  for _ in 0..count {
+    if deck.is_empty() {
+      deck = copy repertoire
+      rng.shuffle(edit deck)
+    }
+
+    pattern = deck.pop() else panic("the deck was just filled")
+    rhythms.push(parse(pattern) catch _ { panic("the repertoire has only valid patterns") })
+  }
+
+  rhythms
+}
