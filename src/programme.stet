@@ -1,0 +1,108 @@
+// Decides how long the loop is, and when each worker has his moment. All times are in beats.
+import ./rhythm { Rhythm }
+
+pub const old_stain_flight = 5
+
+// After the splat, the worker holds the toga up for the judge, lowers it and then stomps again.
+pub const lower_after = 4
+pub const resume_after = 5
+
+// A worker's last tile gets this long to reach the rival who has the old stain. Without it, the
+// rival might have nothing left when he throws the old stain, and be spotless out of turn.
+const reply_after = 5
+
+// The judge turns away this long before a toga comes clean.
+const glance = 1
+
+// A turn starts a little way into its share of the loop, so that the first frame is of stomping.
+const lead_in = 3
+
+// A turn's share of the loop, apart from waiting for footfalls. What's left after the splat is the
+// judge's time to frown and walk on.
+const turn_beats = 24
+
+// One worker's moment. Workers are numbered from the left.
+pub data Turn {
+  worker: Int,
+  rival: Int,  // He had the turn before this one, and so has the old stain.
+  clean: Int,  // The worker stomps out his last tile.
+  toss: Int,   // The rival stomps out the old stain.
+}
+
+pub fn Turn.splat(self) -> Int { @toss + old_stain_flight }
+pub fn Turn.resumes(self) -> Int { @splat() + resume_after }
+pub fn Turn.looks_away(self) -> Int { @clean - glance }
+
+// The neighbor whom the judge turns to, on the side that he came from. He stands between the two.
+pub fn Turn.decoy(self) -> Int {
+  if @rival < @worker { @worker - 1 } else { @worker + 1 }
+}
+
+// The turns are in order, and none runs over the end of the loop.
+pub data Programme { rhythms: List<Rhythm>, beats: Int, turns: List<Turn> }
+
+pub type LoopTooLong {}
+
+// Returns the beat of the first loop that looks the same as this one.
+pub fn Programme.wrap(self, beat: Int) -> Int { beat.floor_mod(@beats) }
+
+// The turns go out along every other tub and back along the rest, so that neither the old stain
+// nor the judge ever has far to go.
+fn worker_at(place: Int, workers: Int) -> Int {
+  require 0 <= place < workers
+  claim 0 <= result < workers
+
+  if 2 * place < workers { 2 * place } else { 2 * (workers - place) - 1 }
+}
+
+// Each worker has a place of his own in the running order.
+pub proof fn everyone_has_a_place(worker: Int, workers: Size) {
+  require 0 <= worker < workers
+  claim worker_at(if worker % 2 == 0 { worker / 2 } else { workers - (worker + 1) / 2 }, workers)
+    == worker
+}
+
+fn plan_turn(rhythms: [Rhythm], worker: Int, rival: Int, from: Int) -> Turn {
+  claim result.worker == worker and result.rival == rival
+  claim rhythms[worker].falls_on(result.clean) and rhythms[rival].falls_on(result.toss)
+  claim from <= result.clean < result.toss
+
+  clean = rhythms[worker].next_footfall(from)
+  Turn { worker, rival, clean, toss: rhythms[rival].next_footfall(clean + reply_after) }
+}
+
+// Returns the fewest beats after which all of the rhythms start together again.
+fn common_period(rhythms: [Rhythm]) -> Size {
+  var period: Size = 1
+  for rhythm in rhythms {
+    size = rhythm.steps.size
+    longer = period.checked_mul(size / size.gcd(period)) else fail LoopTooLong {}
+    period = Size.of(longer) else fail LoopTooLong {}
+  }
+
+  period
+}
+
+// `opening` is the place in the running order that goes first.
+pub fn plan(take rhythms: List<Rhythm>, opening: Int) -> Programme {
+  require rhythms.size >= 2, 0 <= opening < rhythms.size
+
+  workers = rhythms.size
+  longest_rest = rhythms.map(rhythm => rhythm.longest_rest()).max() else panic("there are workers")
+  round_beats = workers * (turn_beats + 2 * longest_rest)
+  beats = round_beats.round_up(common_period(rhythms))
+
+  // If the rhythms take long to line up, everyone has several turns.
+  count = beats / round_beats * workers
+  turns = List.filled_by(
+    count,
+    index => plan_turn(
+      rhythms,
+      worker: worker_at((opening + index) % workers, workers),
+      rival: worker_at((opening + index + workers - 1) % workers, workers),
+      from: lead_in + index * (beats / count) + index * (beats % count) / count,
+    ),
+  )
+
+  Programme { rhythms, beats, turns }
+}
