@@ -103,7 +103,7 @@ fn unroll(programme: Programme, throws: [Throw], cycle: [Size], dirt: Dirt) -> C
   Circuit { dirt, loops: (now - first).ceil_div(programme.beats), throws: unrolled }
 }
 
-pub fn of_old_stain(programme: Programme, throws: Throws) -> Circuit {
+pub fn of_old_stain(throws: Throws) -> Circuit {
   Circuit { dirt: :wine, loops: 1, throws: throws.old_stain }
 }
 

@@ -6,7 +6,7 @@ test "the circuits make each throw once, and close" (troupe: Troupe, seed: u8) {
   plan = programme.plan(troupe.rhythms(), troupe.opening())
   var rng = random.new(seed), made = List<Throw>()
   throws = routing.route(plan, edit rng)
-  for circuit in of_others(plan, throws) + [of_old_stain(plan, throws)] {
+  for circuit in of_others(plan, throws) + [of_old_stain(throws)] {
     for index, throw in circuit.throws {
       expect throw.to == circuit.throws[(index + 1) % circuit.throws.size].from
       expect throw.lands() < circuit.leaves_after(index, plan.beats)

@@ -1,0 +1,123 @@
+// A whole contest, and the check that it keeps the rules. The check looks only at the finished
+// circuits and turns, so the routing is free to change.
+import random
+import ./circuits { Circuit }
+import ./programme { Programme, Turn }
+import ./rhythm { Rhythm }
+import ./routing
+
+pub data Contest { programme: Programme, old_stain: Circuit, others: List<Circuit> }
+
+pub fn Contest.circuits(self) -> List<Circuit> { @others + [@old_stain] }
+
+// The worker whose tub the old stain starts and ends in.
+pub fn Contest.home(self) -> Int { @old_stain.throws[0].from }
+
+pub type Foul =
+  | dirt_made_or_destroyed
+  | false_footfall
+  | visible_join
+  | no_clean_moment
+  | judge_saw
+  | old_stain_strayed
+
+pub fn stage(take rhythms: List<Rhythm>, edit rng: random.Rng) -> Contest {
+  claim if succeeds { result.foul() is none }
+
+  opening = rng.below(rhythms.size)
+  plan = programme.plan(rhythms, opening)
+  throws = routing.route(plan, edit rng)
+  contest = Contest {
+    old_stain: circuits.of_old_stain(throws),
+    others: circuits.of_others(plan, throws),
+    programme: plan,
+  }
+
+  if contest.foul() is some(foul) { panic("the contest broke a rule: {foul}") }
+  contest
+}
+
+// Returns the first rule that the contest breaks.
+pub fn Contest.foul(self) -> Foul? {
+  if not @rhythms_fit() { return :visible_join }
+  if not @tiles_carry_on() { return :dirt_made_or_destroyed }
+  if not @footfalls_are_real() { return :false_footfall }
+  if not @old_stain_tours() { return :old_stain_strayed }
+
+  for worker, stained in @stained_beats() {
+    own_turns = @programme.turns.filter(turn => turn.worker == worker)
+    for beat, is_stained in stained {
+      if not is_stained and not own_turns.any(turn => is_behind_judge(turn, beat)) {
+        return :judge_saw
+      }
+    }
+
+    if own_turns.is_empty() or not own_turns.all(turn => is_spotless_until_splat(turn, stained)) {
+      return :no_clean_moment
+    }
+  }
+
+  none
+}
+
+fn Contest.rhythms_fit(self) -> Bool {
+  @programme.rhythms.all(rhythm => @programme.beats % rhythm.steps.size == 0)
+}
+
+// Every tile takes off from the tub that it last landed in, and only after it has landed.
+fn Contest.tiles_carry_on(self) -> Bool {
+  for circuit in @circuits() {
+    for index, throw in circuit.throws {
+      next = circuit.throws[(index + 1) % circuit.throws.size]
+      leaves = circuit.leaves_after(index, @programme.beats)
+      if next.from != throw.to or not (throw.stomp < throw.lands() < leaves) { return false }
+    }
+  }
+
+  true
+}
+
+// Every throw has a footfall to itself, on a toga that's in its tub, and goes to a rival.
+fn Contest.footfalls_are_real(self) -> Bool {
+  var taken = Set<(Int, Int)>()
+  for turn in @programme.turns {
+    for beat in turn.clean + 1..turn.resumes() { taken.add((turn.worker, beat)) }
+  }
+
+  for circuit in @circuits() {
+    for throw in circuit.throws {
+      footfall = (throw.from, @programme.wrap(throw.stomp))
+      is_real = @programme.rhythms[throw.from].falls_on(throw.stomp) and not taken.has(footfall)
+      if not is_real or throw.to == throw.from { return false }
+      taken.add(footfall)
+    }
+  }
+
+  true
+}
+
+// There's one old stain, and it makes every splat.
+fn Contest.old_stain_tours(self) -> Bool {
+  landings = @old_stain.throws.map(throw => (throw.to, throw.lands()))
+  @old_stain.loops == 1 and landings == @programme.turns.map(turn => (turn.worker, turn.splat()))
+}
+
+// Returns, for each worker and each beat, whether any tile lies in his toga.
+fn Contest.stained_beats(self) -> List<List<Bool>> {
+  var stained = List.filled(@programme.rhythms.size, List.filled(@programme.beats, false))
+  for circuit in @circuits() {
+    for index, throw in circuit.throws {
+      for beat in throw.lands()..circuit.leaves_after(index, @programme.beats) {
+        stained[throw.to][@programme.wrap(beat)] = true
+      }
+    }
+  }
+
+  stained
+}
+
+fn is_behind_judge(turn: Turn, beat: Int) -> Bool { turn.looks_away() < beat < turn.splat() }
+
+fn is_spotless_until_splat(turn: Turn, stained: [Bool]) -> Bool {
+  turn.clean < turn.splat() and not stained[turn.clean..turn.splat()].has(true)
+}
