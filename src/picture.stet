@@ -1,0 +1,35 @@
+// Puts the whole animation together, from back to front.
+import markup
+import random
+import ./cast
+import ./contest { Contest }
+import ./layout
+import ./scenery
+
+pub fn draw(contest: Contest, edit rng: random.Rng) -> Html {
+  rhythms = contest.programme.rhythms
+  patterns = scenery.patterns(edit rng)
+  characters = cast.deal(edit rng, rhythms.size)
+
+  var bays = List<Html>()
+  for worker, character in characters {
+    if worker > 0 { bays.push(scenery.partition(worker)) }
+    bays.push("""
+      <g class='bay' transform='translate({layout.tub_x(worker)} 0)'>{scenery.tub_back()}
+      {scenery.tub_front(character.name, is_home: worker == contest.home())}</g>
+      """)
+  }
+
+  width = layout.width(rhythms.size)
+  entries = List.filled_by(rhythms.size, at => "{characters[at].name} {rhythms[at].pattern()}")
+  """
+    <svg xmlns='http://www.w3.org/2000/svg' viewBox='0 0 {width} {layout.height}' stroke-linecap='round' stroke-linejoin='round' font-family='Georgia, serif' font-weight='bold' text-anchor='middle'>
+    <title>The Same Old Stain</title>
+    <desc>Rival Roman laundry workers stomp their stains into each other's tubs: {entries.join(", ")}</desc>
+    {patterns}
+    {scenery.room(rhythms.size)}
+    {bays}
+    </svg>
+
+    """
+}
