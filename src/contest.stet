@@ -45,7 +45,7 @@ pub fn Contest.foul(self) -> Foul? {
   if not @old_stain_tours() { return :old_stain_strayed }
 
   for worker, stained in @stained_beats() {
-    own_turns = @programme.turns.filter(turn => turn.worker == worker)
+    own_turns = @programme.turns_of(worker)
     for beat, is_stained in stained {
       if not is_stained and not own_turns.any(turn => is_behind_judge(turn, beat)) {
         return :judge_saw

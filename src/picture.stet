@@ -5,6 +5,7 @@ import ./cast
 import ./contest { Contest }
 import ./layout
 import ./scenery
+import ./toga
 
 pub fn draw(contest: Contest, edit rng: random.Rng) -> Html {
   rhythms = contest.programme.rhythms
@@ -16,7 +17,8 @@ pub fn draw(contest: Contest, edit rng: random.Rng) -> Html {
     if worker > 0 { bays.push(scenery.partition(worker)) }
     bays.push("""
       <g class='bay' transform='translate({layout.tub_x(worker)} 0)'>{scenery.tub_back()}
-      {scenery.tub_front(character.name, is_home: worker == contest.home())}</g>
+      {scenery.tub_front(character.name, is_home: worker == contest.home())}
+      {toga.draw(contest.programme, worker, character.gloat)}</g>
       """)
   }
 

@@ -4,8 +4,8 @@ import ./rhythm { Rhythm }
 pub const old_stain_flight = 5
 
 // After the splat, the worker holds the toga up for the judge, lowers it and then stomps again.
-pub const lower_after = 4
-pub const resume_after = 5
+const lower_after = 5
+const resume_after = 7
 
 // A worker's last tile gets this long to reach the rival who has the old stain. Without it, the
 // rival might have nothing left when he throws the old stain, and be spotless out of turn.
@@ -19,7 +19,7 @@ const lead_in = 3
 
 // A turn's share of the loop, apart from waiting for footfalls. What's left after the splat is the
 // judge's time to frown and walk on.
-const turn_beats = 24
+const turn_beats = 26
 
 // One worker's moment. Workers are numbered from the left.
 pub data Turn {
@@ -30,6 +30,7 @@ pub data Turn {
 }
 
 pub fn Turn.splat(self) -> Int { @toss + old_stain_flight }
+pub fn Turn.lowers(self) -> Int { @splat() + lower_after }
 pub fn Turn.resumes(self) -> Int { @splat() + resume_after }
 pub fn Turn.looks_away(self) -> Int { @clean - glance }
 
@@ -45,6 +46,10 @@ pub type LoopTooLong {}
 
 // Returns the beat of the first loop that looks the same as this one.
 pub fn Programme.wrap(self, beat: Int) -> Int { beat.floor_mod(@beats) }
+
+pub fn Programme.turns_of(self, worker: Int) -> List<Turn> {
+  @turns.filter(turn => turn.worker == worker)
+}
 
 // The turns go out along every other tub and back along the rest, so that neither the old stain
 // nor the judge ever has far to go.

@@ -1,0 +1,110 @@
+// A toga: draped over the front of its tub, then whipped overhead, waved, splatted and lowered.
+import markup
+import ./cast { Gloat }
+import ./layout { gold, ink, purple, rim }
+import ./motion { Ease, Key, Track, ticks }
+import ./programme { Programme, Turn }
+
+pub const overhead = 292  // How far it's raised.
+pub const hem = rim + 80  // Its lower edge, when it's in the tub.
+
+// The toga has left the tub this many ticks after the last stomp, and is overhead after this many.
+pub const grab_ticks = 3
+pub const raise_ticks = 12
+
+// Returns the toga's offsets from its place in the tub, from when it's overhead until it's lowered.
+// It's still for the splat, so that the tiles that land on it needn't wave.
+pub fn flourish(turn: Turn, gloat: Gloat) -> List<Key> {
+  raised = ticks(turn.clean) + raise_ticks
+  still = ticks(turn.splat()) - 2
+  var keys: List<Key> = [Key { tick: raised, value: [0, -overhead], ease: :smooth }], side = 1
+  for tick in raised + gloat.swing_ticks..still - gloat.swing_ticks / 2 by gloat.swing_ticks {
+    keys.push(Key { tick, value: [side * gloat.across, side * gloat.up - overhead], ease: :smooth })
+    side = -side
+  }
+
+  keys.push(Key { tick: still, value: [0, -overhead], ease: :smooth })
+  keys.push(Key { tick: ticks(turn.lowers()), value: [0, -overhead], ease: :steady })
+  keys
+}
+
+// Adds the move back into the tub, to the toga's own track or to that of a tile that's on it.
+pub fn lower(edit track: Track, turn: Turn, take to: List<Int>) {
+  track.shift(ticks(turn.lowers()), ticks(turn.lowers() + 1), to)
+}
+
+fn carriage(programme: Programme, worker: Int, gloat: Gloat) -> Track {
+  var track = Track(ticks(programme.beats), 0, [0, 0])
+  for turn in programme.turns_of(worker) {
+    track.hold(ticks(turn.clean) + grab_ticks)
+    for key in flourish(turn, gloat) { track.move(key.tick, key.value, key.ease) }
+    lower(edit track, turn, [0, 0])
+  }
+
+  track
+}
+
+// Returns the points of a level edge, from left to right, with waves this high in it.
+fn edge(y: Int, half_width: Int, wave: Int) -> List<List<Int>> {
+  crests = [0, 7, 10, 7, 0, -7, -10, -7]
+  List.filled_by(13, at => [half_width * (at - 6) / 6, y + wave * crests[at % crests.size] / 10])
+}
+
+fn cloth(wave: Int) -> List<Int> {
+  top = edge(rim + 3, 74, wave)
+  (top + edge(hem, 70, wave / 2).reversed() + [top[0]]).flat_map(point => point)
+}
+
+fn stripe(wave: Int) -> List<Int> { edge(hem - 7, 67, wave / 2).flat_map(point => point) }
+
+// Makes a shape of the cloth ripple while it's flourished.
+fn rippling(programme: Programme, worker: Int, shape: fn(Int) -> List<Int>) -> Track {
+  var track = Track(ticks(programme.beats), 0, shape(2))
+  for turn in programme.turns_of(worker) {
+    track.hold(ticks(turn.clean) + grab_ticks)
+    for beat in turn.clean + 1..turn.splat() {
+      track.move(ticks(beat), shape(if beat % 2 == 0 { 8 } else { -8 }), :smooth)
+    }
+
+    track.move(ticks(turn.splat()), shape(2), :smooth)
+  }
+
+  track
+}
+
+fn sparkles() -> Html {
+  var stars = List<Html>()
+  for index, (x, y) in [(-92, 508), (58, 488), (95, 556), (-36, 486), (-94, 572), (20, 545)] {
+    var twinkle = Track(ticks(2), index * 7, [30])
+    twinkle.move(index * 7 + ticks(1), [130], :smooth)
+    star: Html = "<path d='M0 -12Q2 -2 12 0Q2 2 0 12Q-2 2 -12 0Q-2 -2 0 -12Z'/>"
+    stars.push("<g transform='translate({x} {y})'>{twinkle.transform(:scale, star)}</g>")
+  }
+
+  "<g fill='{gold}' stroke='#fff'>{stars}</g>"
+}
+
+fn splat() -> Html {
+  """
+    <g transform='translate(0 {rim + 38})'>
+    <path d='M0 -17L9 -36L13 -14L38 -22L21 -3L42 10L17 12L20 34L2 18L-14 36L-14 13L-41 15L-21 -2L-36 -24L-12 -14Z' fill='{gold}' stroke='{ink}' stroke-width='1.5'/>
+    <text y='-52' font-size='27' transform='rotate(-7)' fill='#fff' stroke='{ink}' stroke-width='6' paint-order='stroke'>SPLAT!</text></g>
+    """
+}
+
+// Draws around x = 0.
+pub fn draw(programme: Programme, worker: Int, gloat: Gloat) -> Html {
+  period = ticks(programme.beats)
+  turns = programme.turns_of(worker)
+  spotless = turns.map(turn => (ticks(turn.clean) + raise_ticks, ticks(turn.splat())))
+  splatted = turns.map(turn => (ticks(turn.splat()) + 1, ticks(turn.splat() + 3)))
+  content: Html = """
+    <g class='toga' fill='#fff' stroke='{ink}' stroke-width='2'>{rippling(programme, worker, cloth).polyline()}</g>
+    <g fill='none' stroke='{purple}' stroke-width='5'>{rippling(programme, worker, stripe).polyline()}</g>
+    <path d='M-52 524Q-58 548 -54 572M-22 526Q-26 548 -22 570M22 526Q28 548 24 570M52 524Q58 548 54 572' fill='none' stroke='#e3e6ef' stroke-width='3'/>
+    {motion.shown_during(period, spotless, sparkles())}
+    {motion.shown_during(period, splatted, splat())}
+    """
+
+  carriage(programme, worker, gloat).transform(:translate, content)
+}
