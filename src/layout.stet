@@ -1,4 +1,5 @@
 // Where things are in the picture, in pixels from its top left, and the colors that they share.
+import ./rhythm { Foot }
 
 pub const tile = 30
 pub const bay = 240  // Each worker has one, with his tub in the middle.
@@ -12,6 +13,11 @@ pub const tub_foot = 622
 
 pub fn width(workers: Int) -> Int { workers * bay + 2 * margin }
 pub fn tub_x(worker: Int) -> Int { margin + worker * bay + bay / 2 }
+
+// Where a foot comes down, from the middle of the tub. The workers face us.
+pub fn foot_x(foot: Foot) -> Int {
+  if foot is :left { 24 } else { -24 }
+}
 
 pub const ink = "#3d2f3a"
 pub const cream = "#fffaf0"

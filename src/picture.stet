@@ -5,6 +5,7 @@ import ./cast
 import ./contest { Contest }
 import ./layout
 import ./scenery
+import ./stains
 import ./toga
 
 pub fn draw(contest: Contest, edit rng: random.Rng) -> Html {
@@ -31,6 +32,7 @@ pub fn draw(contest: Contest, edit rng: random.Rng) -> Html {
     {patterns}
     {scenery.room(rhythms.size)}
     {bays}
+    {stains.draw(contest)}
     </svg>
 
     """

@@ -51,6 +51,14 @@ pub fn Programme.turns_of(self, worker: Int) -> List<Turn> {
   @turns.filter(turn => turn.worker == worker)
 }
 
+// Returns the turn in which this worker's toga is out of his tub at this beat, which may be in any
+// loop. The turn's times are moved to that loop.
+pub fn Programme.flourish_at(self, worker: Int, beat: Int) -> Turn? {
+  now = @wrap(beat)
+  turn = try @turns.first_where(each => each.worker == worker and each.clean < now <= each.lowers())
+  Turn { ..turn, clean: turn.clean + beat - now, toss: turn.toss + beat - now }
+}
+
 // The turns go out along every other tub and back along the rest, so that neither the old stain
 // nor the judge ever has far to go.
 fn worker_at(place: Int, workers: Int) -> Int {

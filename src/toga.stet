@@ -6,7 +6,10 @@ import ./motion { Ease, Key, Track, ticks }
 import ./programme { Programme, Turn }
 
 pub const overhead = 292  // How far it's raised.
-pub const hem = rim + 80  // Its lower edge, when it's in the tub.
+
+// Its middle and its lower edge, when it's in the tub.
+pub const middle = rim + 38
+pub const hem = rim + 80
 
 // The toga has left the tub this many ticks after the last stomp, and is overhead after this many.
 pub const grab_ticks = 3
@@ -86,7 +89,7 @@ fn sparkles() -> Html {
 
 fn splat() -> Html {
   """
-    <g transform='translate(0 {rim + 38})'>
+    <g transform='translate(0 {middle})'>
     <path d='M0 -17L9 -36L13 -14L38 -22L21 -3L42 10L17 12L20 34L2 18L-14 36L-14 13L-41 15L-21 -2L-36 -24L-12 -14Z' fill='{gold}' stroke='{ink}' stroke-width='1.5'/>
     <text y='-52' font-size='27' transform='rotate(-7)' fill='#fff' stroke='{ink}' stroke-width='6' paint-order='stroke'>SPLAT!</text></g>
     """

@@ -1,0 +1,178 @@
+// The tiles of dirt. Each is one element that's never hidden, and that follows its circuit for
+// ever.
+import markup
+import ./circuits { Circuit, Dirt }
+import ./contest { Contest }
+import ./layout { gold, ink, rim }
+import ./motion { Track, ticks }
+import ./programme { Programme }
+import ./routing { Throw }
+import ./toga
+
+// A tile slides under the foot for this many ticks before it's stomped.
+const slide_ticks = 5
+
+// Where tiles lie on a toga, as offsets from the old stain's place in the middle.
+const spots: List<(Int, Int)> = [
+  (-42, 4),
+  (40, -8),
+  (22, 20),
+  (-24, -17),
+  (58, 12),
+  (-20, 21),
+  (22, -19),
+  (-60, -14),
+  (-58, 21),
+  (60, -19),
+  (41, 22),
+  (-43, -20),
+  (24, 1),
+  (-23, 2),
+  (2, 24),
+  (-39, 23),
+  (-1, -22),
+  (-61, 3),
+]
+
+// Names a throw by its footfall, which it has to itself.
+fn footfall(programme: Programme, throw: Throw) -> (Int, Int) {
+  (throw.from, programme.wrap(throw.stomp))
+}
+
+// A tile's time in a toga, counted from a moment when that toga is empty.
+data Stay { footfall: (Int, Int), arrives: Int, leaves: Int }
+
+// Returns the spot that each throw lands on, which is the first that's free.
+fn choose_spots(contest: Contest) -> Map<(Int, Int), Int> {
+  programme = contest.programme
+  empty_at = List.filled_by(programme.rhythms.size, worker => programme.turns_of(worker)[0].clean)
+  var stays_by_tub = List.filled(programme.rhythms.size, List<Stay>())
+  for circuit in contest.others {
+    for index, throw in circuit.throws {
+      arrives = programme.wrap(throw.lands() - empty_at[throw.to])
+      leaves = arrives + circuit.leaves_after(index, programme.beats) - throw.lands()
+      stays_by_tub[throw.to].push(Stay { footfall: footfall(programme, throw), arrives, leaves })
+    }
+  }
+
+  var chosen = Map<(Int, Int), Int>()
+  for stays in stays_by_tub {
+    var free_from = List<Int>()
+    for stay in stays.sorted_by(each => each.arrives) {
+      spot = free_from.find_where(time => time <= stay.arrives) else free_from.size
+      free_from.grow_to(spot + 1, 0)
+      free_from[spot] = stay.leaves
+      chosen[stay.footfall] = spot
+    }
+  }
+
+  chosen
+}
+
+// When the spots run out, tiles pile up a little askew on those below.
+fn spot_offset(spot: Int) -> (Int, Int) {
+  (x, y) = spots[spot % spots.size]
+  skew = spot / spots.size % 3 * 3
+  (x + skew, y - skew)
+}
+
+fn under_foot(programme: Programme, throw: Throw) -> List<Int> {
+  foot = programme.rhythms[throw.from].foot_at(throw.stomp) else panic("a throw has a footfall")
+  [layout.tub_x(throw.from) + layout.foot_x(foot), rim + 6]
+}
+
+// Returns how far an arc bulges above the straight line from the foot to where the tile lands. A
+// longer flight goes higher, but stays below the border.
+fn bulge(throw: Throw, landing_y: Int) -> Int {
+  by_time = F64(rim - 440) + 270.0 * F64(0.72).powi(throw.flight - 3)
+  apex_y = min(by_time + F64(throw.stomp % 5 * 6), F64(landing_y - 150))
+  root = ((F64(rim + 6) - apex_y).sqrt() + (F64(landing_y) - apex_y).sqrt()) / 2.0
+  (root * root).to_int() else panic("an arc's top is above both of its ends")
+}
+
+// A tile's motion is the sum of a straight path from place to place, an arc and a spin.
+type Route { path: Track, arc: Track, spin: Track }
+
+fn Route.of(programme: Programme, circuit: Circuit, offset_of: fn(Throw) -> (Int, Int)) -> Route {
+  period = ticks(programme.beats * circuit.loops)
+  start = ticks(circuit.throws[0].stomp)
+  var path = Track(period, start, under_foot(programme, circuit.throws[0]))
+  var arc = Track(period, start, [0, 0]), spin = Track(period, start, [0])
+  for index, throw in circuit.throws {
+    takes_off = ticks(throw.stomp)
+    lands = ticks(throw.lands())
+    if index > 0 { path.move(takes_off, under_foot(programme, throw)) }
+
+    // If the toga is still held up, the tile lands on it there and rides down with it.
+    (across, down) = offset_of(throw)
+    x = layout.tub_x(throw.to) + across
+    y = toga.middle + down
+    flourish = programme.flourish_at(throw.to, throw.lands())
+    landing_y = if flourish is none { y } else { y - toga.overhead }
+    path.move(lands, [x, landing_y])
+    if flourish is some(turn) { toga.lower(edit path, turn, [x, y]) }
+    path.hold(ticks(circuit.leaves_after(index, programme.beats)) - slide_ticks)
+
+    arc.shift(takes_off, (takes_off + lands) / 2, [0, -bulge(throw, landing_y)], :rise)
+    arc.move(lands, [0, 0], :fall)
+
+    // The last throw spins the tile back to the angle that it started at.
+    angle = if index == circuit.throws.size - 1 { 0 } else if index % 2 == 0 { 280 } else { -190 }
+    spin.shift(takes_off, lands, [angle], :steady)
+  }
+
+  Route { path, arc, spin }
+}
+
+fn Route.carry(self, content: Html, lead: Int) -> Html {
+  spun = @spin.transform(:rotate, content, lead)
+  @path.transform(:translate, @arc.transform(:translate, spun, lead), lead)
+}
+
+table color(dirt: Dirt) -> Str {
+  :wine  => "#7d1435"
+  :olive => "#56621a"
+  :soot  => "#25232b"
+}
+
+fn tile(dirt: Dirt) -> Html {
+  """
+    <g class='tile {dirt.name}'><rect x='-8' y='-8' width='16' height='16' rx='2.5' fill='{color(dirt)}' stroke='#fff'/>
+    <path d='M-4 0V-4H0' fill='none' stroke='#fff' stroke-width='1.5' opacity='.45'/></g>
+    """
+}
+
+// The old stain is larger, has a gold edge, and trails sparks.
+fn draw_old_stain(contest: Contest) -> Html {
+  route = Route.of(contest.programme, contest.old_stain, _ => (0, 0))
+  var sparks = List<Html>()
+  for behind in reverse 1..=6 {
+    spark: Html = "<circle r='{8 - behind}' fill='{gold}' stroke='#fff'/>"
+    sparks.push(route.carry(spark, lead: -behind))
+  }
+
+  stain: Html = """
+    <g class='tile wine old'><rect x='-14' y='-14' width='28' height='28' rx='4' fill='{gold}' stroke='{ink}' stroke-width='1.5'/>
+    <rect x='-10.5' y='-10.5' width='21' height='21' rx='2' fill='{color(:wine)}'/>
+    <path d='M-6 0V-6H0' fill='none' stroke='#fff' stroke-width='2' opacity='.55'/></g>
+    """
+
+  "{sparks}{route.carry(stain, lead: 0)}"
+}
+
+pub fn draw(contest: Contest) -> Html {
+  programme = contest.programme
+  chosen = choose_spots(contest)
+  var tiles = List<Html>()
+  for circuit in contest.others {
+    route = Route.of(programme, circuit, throw => {
+      spot_offset(chosen.get(footfall(programme, throw)) else panic("every throw has a spot"))
+    })
+
+    for loop_index in 0..circuit.loops {
+      tiles.push(route.carry(tile(circuit.dirt), lead: ticks(loop_index * programme.beats)))
+    }
+  }
+
+  "{tiles}{draw_old_stain(contest)}"
+}
