@@ -7,11 +7,13 @@ import ./layout
 import ./scenery
 import ./stains
 import ./toga
+import ./worker as figure
 
 pub fn draw(contest: Contest, edit rng: random.Rng) -> Html {
   rhythms = contest.programme.rhythms
   patterns = scenery.patterns(edit rng)
   characters = cast.deal(edit rng, rhythms.size)
+  feet = figure.footwork(contest)
 
   var bays = List<Html>()
   for worker, character in characters {
@@ -19,6 +21,7 @@ pub fn draw(contest: Contest, edit rng: random.Rng) -> Html {
     bays.push("""
       <g class='bay' transform='translate({layout.tub_x(worker)} 0)'>{scenery.tub_back()}
       {scenery.tub_front(character.name, is_home: worker == contest.home())}
+      {figure.draw(contest.programme, worker, character, feet[worker])}
       {toga.draw(contest.programme, worker, character.gloat)}</g>
       """)
   }
