@@ -3,6 +3,7 @@ import markup
 import random
 import ./cast
 import ./contest { Contest }
+import ./judge
 import ./layout
 import ./scenery
 import ./stains
@@ -36,6 +37,7 @@ pub fn draw(contest: Contest, edit rng: random.Rng) -> Html {
     {scenery.room(rhythms.size)}
     {bays}
     {stains.draw(contest)}
+    {judge.draw(contest.programme)}
     </svg>
 
     """
