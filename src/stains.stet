@@ -12,6 +12,8 @@ import ./toga
 // A tile slides under the foot for this many ticks before it's stomped.
 const slide_ticks = 5
 
+const ceiling = 56  // the top of the highest arc
+
 // Where tiles lie on a toga, as offsets from the old stain's place in the middle.
 const spots: List<(Int, Int)> = [
   (-42, 4),
@@ -81,11 +83,30 @@ fn under_foot(programme: Programme, throw: Throw) -> List<Int> {
   [layout.tub_x(throw.from) + layout.foot_x(foot), rim + 6]
 }
 
+// Whether a worker between the two tubs has his toga up while the tile is over him.
+fn passes_a_flourish(programme: Programme, throw: Throw) -> Bool {
+  distance = throw.to - throw.from
+  for steps in 1..distance.abs() {
+    beat = throw.stomp + throw.flight * steps / distance.abs()
+    worker = throw.from + steps * distance.sign()
+    if [beat, beat + 1].any(time => programme.flourish_at(worker, time) is not none) { return true }
+  }
+
+  false
+}
+
 // Returns how far an arc bulges above the straight line from the foot to where the tile lands. A
-// longer flight goes higher, but stays below the border.
-fn bulge(throw: Throw, landing_y: Int) -> Int {
-  by_time = F64(rim - 440) + 270.0 * F64(0.72).powi(throw.flight - 3)
-  apex_y = min(by_time + F64(throw.stomp % 5 * 6), F64(landing_y - 150))
+// longer flight goes higher, but stays below the border. A tile that crossed in front of a spotless
+// toga would look like a stain, so it goes as high as it can.
+fn bulge(programme: Programme, throw: Throw, landing_y: Int) -> Int {
+  shortfall = if passes_a_flourish(programme, throw) {
+    0.0
+  } else {
+    270.0 * F64(0.72).powi(throw.flight - 3)
+  }
+
+  variety = programme.wrap(throw.stomp) % 5 * 8
+  apex_y = min(F64(ceiling + variety) + shortfall, F64(landing_y - 150))
   root = ((F64(rim + 6) - apex_y).sqrt() + (F64(landing_y) - apex_y).sqrt()) / 2.0
   (root * root).to_int() else panic("an arc's top is above both of its ends")
 }
@@ -113,7 +134,7 @@ fn Route.of(programme: Programme, circuit: Circuit, offset_of: fn(Throw) -> (Int
     if flourish is some(turn) { toga.lower(edit path, turn, [x, y]) }
     path.hold(ticks(circuit.leaves_after(index, programme.beats)) - slide_ticks)
 
-    arc.shift(takes_off, (takes_off + lands) / 2, [0, -bulge(throw, landing_y)], :rise)
+    arc.shift(takes_off, (takes_off + lands) / 2, [0, -bulge(programme, throw, landing_y)], :rise)
     arc.move(lands, [0, 0], :fall)
 
     // The last throw spins the tile back to the angle that it started at.

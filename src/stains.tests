@@ -37,3 +37,14 @@ test "no two tiles lie on one spot" {
     }
   }
 }
+
+test "a tile is lobbed high over a flourish" {
+  plan = programme.plan(samples.rhythms_of("L L L"), 2)
+  turn = plan.turns[0]
+  expect turn.worker == 1
+
+  over = Throw { from: 0, to: 2, stomp: turn.clean + 2, flight: 4 }
+  later = Throw { ..over, stomp: turn.resumes() }
+  expect rim - bulge(plan, over, toga.middle) < rim - toga.overhead - 100
+  expect rim - bulge(plan, later, toga.middle) > rim - toga.overhead
+}
