@@ -6,6 +6,7 @@ import ./contest { Contest }
 import ./judge
 import ./layout
 import ./scenery
+import ./score
 import ./stains
 import ./toga
 import ./worker as figure
@@ -22,6 +23,7 @@ pub fn draw(contest: Contest, edit rng: random.Rng) -> Html {
     bays.push("""
       <g class='bay' transform='translate({layout.tub_x(worker)} 0)'>{scenery.tub_back()}
       {scenery.tub_front(character.name, is_home: worker == contest.home())}
+      {score.draw(rhythms[worker], character.tunic)}
       {figure.draw(contest.programme, worker, character, feet[worker])}
       {toga.draw(contest.programme, worker, character.gloat)}</g>
       """)
