@@ -134,7 +134,7 @@ fn verdict(programme: Programme) -> Html {
     <text y='-41' font-size='17' fill='{ink}'>SORDIDA.</text>
     """
 
-  motion.shown_during(ticks(programme.beats), spans, "<g transform='translate(104 4)'>{words}</g>")
+  motion.shown_during(ticks(programme.beats), spans, "<g transform='translate(104 26)'>{words}</g>")
 }
 
 pub fn draw(programme: Programme) -> Html {

@@ -75,12 +75,21 @@ fn rippling(programme: Programme, worker: Int, shape: fn(Int) -> List<Int>) -> T
   track
 }
 
-fn sparkles() -> Html {
+// Stars that twinkle in turn for as long as the toga is spotless and overhead.
+fn sparkles(programme: Programme, worker: Int) -> Html {
+  star: Html = "<path d='M0 -12Q2 -2 12 0Q2 2 0 12Q-2 2 -12 0Q-2 -2 0 -12Z'/>"
   var stars = List<Html>()
   for index, (x, y) in [(-92, 508), (58, 488), (95, 556), (-36, 486), (-94, 572), (20, 545)] {
-    var twinkle = Track(ticks(2), index * 7, [30])
-    twinkle.move(index * 7 + ticks(1), [130], :smooth)
-    star: Html = "<path d='M0 -12Q2 -2 12 0Q2 2 0 12Q-2 2 -12 0Q-2 -2 0 -12Z'/>"
+    var twinkle = Track(ticks(programme.beats), 0, [0])
+    for turn in programme.turns_of(worker) {
+      twinkle.hold(ticks(turn.clean + 1))
+      for beat in turn.clean + 2..turn.splat() {
+        twinkle.move(ticks(beat), [if (beat + index) % 2 == 0 { 130 } else { 30 }])
+      }
+
+      twinkle.move(ticks(turn.splat()), [0])
+    }
+
     stars.push("<g transform='translate({x} {y})'>{twinkle.transform(:scale, star)}</g>")
   }
 
@@ -99,13 +108,12 @@ fn splat() -> Html {
 pub fn draw(programme: Programme, worker: Int, gloat: Gloat) -> Html {
   period = ticks(programme.beats)
   turns = programme.turns_of(worker)
-  spotless = turns.map(turn => (ticks(turn.clean) + raise_ticks, ticks(turn.splat())))
   splatted = turns.map(turn => (ticks(turn.splat()) + 1, ticks(turn.splat() + 3)))
   content: Html = """
     <g class='toga' fill='#fff' stroke='{ink}' stroke-width='2'>{rippling(programme, worker, cloth).polyline()}</g>
     <g fill='none' stroke='{purple}' stroke-width='5'>{rippling(programme, worker, stripe).polyline()}</g>
     <path d='M-52 524Q-58 548 -54 572M-22 526Q-26 548 -22 570M22 526Q28 548 24 570M52 524Q58 548 54 572' fill='none' stroke='#e3e6ef' stroke-width='3'/>
-    {motion.shown_during(period, spotless, sparkles())}
+    {sparkles(programme, worker)}
     {motion.shown_during(period, splatted, splat())}
     """
 

@@ -162,7 +162,7 @@ fn head(character: Character, expression: Html) -> Html {
 
 fn cry(words: Str, side: Int) -> Html {
   """
-    <g stroke='none' fill='{ink}'><text x='{side * 102}' y='8' font-size='17' fill='#fff' stroke='{ink}' stroke-width='5' paint-order='stroke'>{words}</text></g>
+    <text x='{side * 112}' y='10' font-size='19' fill='{ink}' stroke='#fff' stroke-width='6' paint-order='stroke'>{words}</text>
     """
 }
 
