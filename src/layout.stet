@@ -8,7 +8,8 @@ pub const height = 750
 
 pub const wall_foot = 570
 pub const rim = 510  // The workers stand at this height.
-pub const partition_top = 462
+pub const partition_top = 478
+pub const partition_half_width = 16
 pub const tub_foot = 622
 
 pub fn width(workers: Int) -> Int { workers * bay + 2 * margin }

@@ -91,12 +91,13 @@ pub fn room(workers: Int) -> Html {
 pub fn partition(worker: Int) -> Html {
   x = margin + worker * bay
   top = layout.partition_top
+  half = layout.partition_half_width
   """
     <g stroke='{ink}' stroke-width='2' fill='#f3ead9'>
     <rect x='{x - 11}' y='{top}' width='22' height='{tub_foot - top - 10}'/>
     <path d='M{x - 4} {top + 16}V{tub_foot - 26}M{x + 4} {top + 16}V{tub_foot - 26}' stroke='#cdbfa6'/>
-    <rect x='{x - 16}' y='{top}' width='32' height='10' rx='3'/>
-    <rect x='{x - 16}' y='{tub_foot - 20}' width='32' height='10' rx='3'/></g>
+    <rect x='{x - half}' y='{top}' width='{2 * half}' height='10' rx='3'/>
+    <rect x='{x - half}' y='{tub_foot - 20}' width='{2 * half}' height='10' rx='3'/></g>
     """
 }
 

@@ -12,7 +12,9 @@ import ./toga
 // A tile slides under the foot for this many ticks before it's stomped.
 const slide_ticks = 5
 
-const ceiling = 56  // the top of the highest arc
+const footfall_y = rim + 6
+const ceiling = 56   // the top of the highest arc
+const headroom = 14  // from the middle of a tile to the partition that it's passing
 
 // Where tiles lie on a toga, as offsets from the old stain's place in the middle.
 const spots: List<(Int, Int)> = [
@@ -80,7 +82,7 @@ fn spot_offset(spot: Int) -> (Int, Int) {
 
 fn under_foot(programme: Programme, throw: Throw) -> List<Int> {
   foot = programme.rhythms[throw.from].foot_at(throw.stomp) else panic("a throw has a footfall")
-  [layout.tub_x(throw.from) + layout.foot_x(foot), rim + 6]
+  [layout.tub_x(throw.from) + layout.foot_x(foot), footfall_y]
 }
 
 // Whether a worker between the two tubs has his toga up while the tile is over him.
@@ -107,8 +109,19 @@ fn bulge(programme: Programme, throw: Throw, landing_y: Int) -> Int {
 
   variety = programme.wrap(throw.stomp) % 5 * 8
   apex_y = min(F64(ceiling + variety) + shortfall, F64(landing_y - 150))
-  root = ((F64(rim + 6) - apex_y).sqrt() + (F64(landing_y) - apex_y).sqrt()) / 2.0
+  root = ((F64(footfall_y) - apex_y).sqrt() + (F64(landing_y) - apex_y).sqrt()) / 2.0
   (root * root).to_int() else panic("an arc's top is above both of its ends")
+}
+
+// Returns the least bulge that clears the last partition. The first is easier, since a foot is
+// higher than any spot on a toga, and farther from its partition.
+fn clearing_bulge(throw: Throw, from_x: Int, landing_x: Int, landing_y: Int) -> Int {
+  inner_edge = layout.bay / 2 - layout.partition_half_width
+  edge_x = layout.tub_x(throw.to) - (throw.to - throw.from).sign() * inner_edge
+  along = F64(edge_x - from_x) / F64(landing_x - from_x)
+  straight_y = F64(footfall_y) + along * F64(landing_y - footfall_y)
+  needed = (straight_y - F64(layout.partition_top - headroom)) / (4.0 * along * (1.0 - along))
+  needed.ceil().to_int() else panic("the partition is between the two ends")
 }
 
 // A tile's motion is the sum of a straight path from place to place, an arc and a spin.
@@ -122,7 +135,8 @@ fn Route.of(programme: Programme, circuit: Circuit, offset_of: fn(Throw) -> (Int
   for index, throw in circuit.throws {
     takes_off = ticks(throw.stomp)
     lands = ticks(throw.lands())
-    if index > 0 { path.move(takes_off, under_foot(programme, throw)) }
+    foot = under_foot(programme, throw)
+    if index > 0 { path.move(takes_off, foot) }
 
     // If the toga is still held up, the tile lands on it there and rides down with it.
     (across, down) = offset_of(throw)
@@ -134,7 +148,8 @@ fn Route.of(programme: Programme, circuit: Circuit, offset_of: fn(Throw) -> (Int
     if flourish is some(turn) { toga.lower(edit path, turn, [x, y]) }
     path.hold(ticks(circuit.leaves_after(index, programme.beats)) - slide_ticks)
 
-    arc.shift(takes_off, (takes_off + lands) / 2, [0, -bulge(programme, throw, landing_y)], :rise)
+    height = max(bulge(programme, throw, landing_y), clearing_bulge(throw, foot[0], x, landing_y))
+    arc.shift(takes_off, (takes_off + lands) / 2, [0, -height], :rise)
     arc.move(lands, [0, 0], :fall)
 
     // The last throw spins the tile back to the angle that it started at.

@@ -1,0 +1,216 @@
+#!/usr/bin/env python3
+"""Plays the SVGs that $PROGRAM writes, and checks the rules on what a viewer would see.
+
+It knows nothing of the routing. It reads where the tiles, feet, togas and judge are from the
+animation elements alone.
+"""
+import bisect
+import math
+import os
+import subprocess
+import xml.etree.ElementTree as ET
+
+BEAT = 0.25  # seconds
+BAY, MARGIN, RIM, PARTITION_TOP = 240, 30, 510, 478
+SVG = "{http://www.w3.org/2000/svg}"
+
+
+def numbers(text):
+    return [float(word) for word in text.split()]
+
+
+def eased(spline, fraction):
+    x1, y1, x2, y2 = spline
+    curve = lambda a, b, t: 3 * a * t * (1 - t) ** 2 + 3 * b * t * t * (1 - t) + t**3
+    low, high = 0.0, 1.0
+    for _ in range(16):
+        middle = (low + high) / 2
+        low, high = (middle, high) if curve(x1, x2, middle) < fraction else (low, middle)
+    return curve(y1, y2, low)
+
+
+class Animation:
+    def __init__(self, element):
+        self.period = float(element.get("dur")[:-1])
+        self.begin = float(element.get("begin")[:-1])
+        self.times = [float(time) for time in element.get("keyTimes").split(";")]
+        self.values = [numbers(value) for value in element.get("values").split(";")]
+        splines = element.get("keySplines")
+        self.splines = splines and [numbers(spline) for spline in splines.split(";")]
+
+        # A browser ignores an animation that's malformed, and one that doesn't close would jump.
+        assert self.begin <= 0 and element.get("repeatCount") == "indefinite"
+        assert self.times[0] == 0 and self.times[-1] == 1 and self.times == sorted(set(self.times))
+        assert len(self.times) == len(self.values) and self.values[0] == self.values[-1]
+        assert len({len(value) for value in self.values}) == 1
+        assert not self.splines or len(self.splines) == len(self.times) - 1
+
+    def at(self, beat):
+        time = (beat * BEAT - self.begin) % self.period / self.period
+        index = min(bisect.bisect_right(self.times, time), len(self.times) - 1) - 1
+        before, after = self.values[index : index + 2]
+        fraction = (time - self.times[index]) / (self.times[index + 1] - self.times[index])
+        if self.splines and before != after:
+            fraction = eased(self.splines[index], fraction)
+        return [a + (b - a) * fraction for a, b in zip(before, after)]
+
+
+class Picture:
+    def __init__(self, arguments):
+        command = [os.environ["PROGRAM"], *arguments.split()]
+        root = ET.fromstring(subprocess.run(command, check=True, capture_output=True).stdout)
+        self.parents = {child: parent for parent in root.iter() for child in parent}
+        self.animations = {
+            self.parents[element]: Animation(element)
+            for element in root.iter()
+            if element.tag.startswith(SVG + "animate")
+        }
+
+        cast = root.find(SVG + "desc").text.split(": ")[1].split(", ")
+        self.rhythms = [entry.split()[1] for entry in cast]
+        self.tiles = marked(root, "tile")
+        self.togas = marked(root, "toga")
+        self.legs = [
+            {"L": self.within(marked(bay, "left")[0])[0], "R": self.within(marked(bay, "right")[0])[0]}
+            for bay in marked(root, "bay")
+        ]
+        judge = marked(root, "judge")[0]
+        self.judge_place, self.judge_facing = self.within(judge)[:2]
+        self.beats = round(self.judge_place.period / BEAT)
+
+    def within(self, element):
+        return [self.animations[inner] for inner in element.iter() if inner in self.animations]
+
+    def around(self, element):
+        """Returns the animations that carry an element, from the inside out."""
+        found = []
+        while element in self.parents:
+            element = self.parents[element]
+            found += [self.animations[element]] if element in self.animations else []
+        return found
+
+    def pose(self, tile, beat):
+        """Returns a tile's x, y, angle and height above its straight path."""
+        spin, arc, path = self.around(tile)  # Nothing else moves or fades it.
+        (x, y), (_, lift) = path.at(beat), arc.at(beat)
+        return x, y + lift, spin.at(beat)[0], -lift
+
+    def raised(self, worker, beat):
+        return -self.around(self.togas[worker])[0].at(beat)[1]
+
+    def is_seen(self, worker, beat):
+        """Whether the worker is anywhere but squarely behind the judge."""
+        side = tub_x(worker) - self.judge_place.at(beat)[0]
+        return math.copysign(1, side) * self.judge_facing.at(beat)[0] > -0.99
+
+    def stains(self, beat):
+        """Returns how many tiles lie on each toga, and checks that the rest are in the air."""
+        counts = [0] * len(self.togas)
+        for tile in self.tiles:
+            x, y, _, lift = self.pose(tile, beat)
+            assert 30 < y < 600, "a tile left the picture"
+            if lift < 1:
+                worker = bay_of(x)
+                assert abs(x - tub_x(worker)) < 70, "a tile lies beside its toga"
+                assert RIM < y + self.raised(worker, beat) < RIM + 80, "a tile lies off its toga"
+                counts[worker] += 1
+        return counts
+
+
+def marked(element, name):
+    return [inner for inner in element.iter() if name in inner.get("class", "").split()]
+
+
+def tub_x(worker):
+    return MARGIN + BAY * worker + BAY // 2
+
+
+def bay_of(x):
+    return int(x - MARGIN) // BAY
+
+
+def flights(picture, tile):
+    """Yields the beats on which a tile takes off and lands, for each flight in the first loop."""
+    is_flying = lambda beat: picture.pose(tile, beat + 0.5)[3] > 1
+    for beat in range(picture.beats):
+        if is_flying(beat) and not is_flying(beat - 1):
+            yield beat, next(end for end in range(beat, beat + 99) if not is_flying(end))
+
+
+def check_footfalls(picture):
+    stomps = {}
+    for worker, legs in enumerate(picture.legs):
+        for foot, leg in legs.items():
+            for beat in range(picture.beats):
+                ankle_x, ankle_y = leg.at(beat)[4:6]
+                if ankle_y > RIM - 5 and leg.at(beat - 0.3)[5] < RIM - 35:
+                    rhythm = picture.rhythms[worker]
+                    assert rhythm[beat % len(rhythm)] == foot, "a stomp is out of rhythm"
+                    assert picture.raised(worker, beat) < 1, "a stomp has no toga under it"
+                    stomps[worker, beat] = (tub_x(worker) + ankle_x, ankle_y)
+
+    for tile in picture.tiles:
+        for start, end in flights(picture, tile):
+            x, y, _, _ = picture.pose(tile, start)
+            ankle = stomps.pop((bay_of(x), start))
+            assert math.dist((x, y), ankle) < 12, "a tile took off away from the foot"
+            assert bay_of(picture.pose(tile, end)[0]) != bay_of(x), "a tile fell in its own tub"
+            for step in range(41):
+                x, y, _, _ = picture.pose(tile, start + (end - start) * step / 40)
+                is_at_partition = abs((x - MARGIN + BAY / 2) % BAY - BAY / 2) < 16
+                assert not is_at_partition or y < PARTITION_TOP - 8, "a tile hit a partition"
+
+    assert not stomps, "a stomp threw no tile"
+
+
+def check_clean_moments(picture):
+    flourished = set()
+    for quarter in range(4 * picture.beats):
+        beat = quarter / 4 + 0.1
+        for worker, count in enumerate(picture.stains(beat)):
+            if count == 0:
+                assert not picture.is_seen(worker, beat), "the judge saw a spotless toga"
+                if picture.raised(worker, beat) > 250:
+                    flourished.add(worker)
+    assert len(flourished) == len(picture.togas), "somebody had no clean moment"
+
+
+def check_old_stain(picture):
+    [stain] = [tile for tile in picture.tiles if tile.get("class") == "tile wine old"]
+    landings = [end for _, end in flights(picture, stain)]
+    tubs = [bay_of(picture.pose(stain, beat)[0]) for beat in landings]
+    assert set(tubs) == set(range(len(picture.togas))), "the old stain missed a tub"
+    assert tubs[-1] == bay_of(picture.pose(stain, 0)[0]), "the old stain didn't come home"
+    for worker, beat in zip(tubs, landings):
+        assert picture.stains(beat - 0.1)[worker] == 0 and picture.raised(worker, beat) > 250
+        assert picture.is_seen(worker, beat + 1), "the judge didn't turn back"
+
+
+def check_join(picture):
+    carriers = {id(each) for tile in picture.tiles for each in picture.around(tile)}
+    for animation in picture.animations.values():
+        assert id(animation) in carriers or picture.beats % round(animation.period / BEAT) == 0
+
+    # Tiles of one kind may have traded places, but the frame has to look the same.
+    for beat in (0.3, 17.7):
+        frame = lambda time: [(tile.get("class"), picture.pose(tile, time)) for tile in picture.tiles]
+        later = frame(beat + picture.beats)
+        for kind, pose in frame(beat):
+            later.remove(next(t for t in later if t[0] == kind and math.dist(t[1], pose) < 0.5))
+
+
+for arguments in [
+    "",
+    "--seed 2 --rivals 2",
+    "--seed -3 --rivals 6",
+    "-r LR -r LR",
+    "-r LR -r L.........",
+    "-r L..R. -r LR. -r R......",
+    "-r LR -r L..... -r L..... -r L..... -r LR",
+]:
+    print("playing", arguments, flush=True)
+    picture = Picture(arguments)
+    check_footfalls(picture)
+    check_clean_moments(picture)
+    check_old_stain(picture)
+    check_join(picture)
