@@ -68,11 +68,21 @@ fn worker_at(place: Int, workers: Int) -> Int {
   if 2 * place < workers { 2 * place } else { 2 * (workers - place) - 1 }
 }
 
-// Each worker has a place of his own in the running order.
-pub proof fn everyone_has_a_place(worker: Int, workers: Size) {
-  require 0 <= worker < workers
-  claim worker_at(if worker % 2 == 0 { worker / 2 } else { workers - (worker + 1) / 2 }, workers)
-    == worker
+spec fn place_of(worker: Int, workers: Int) -> Int {
+  if worker % 2 == 0 { worker / 2 } else { workers - (worker + 1) / 2 }
+}
+
+fn running_order(workers: Size, opening: Int) -> List<Int> {
+  require 0 <= opening < workers
+  claim result.size == workers
+  claim every worker in 0..workers { result.has(worker) }
+
+  places = List.filled_by(workers, place => worker_at(place, workers))
+  prove every worker in 0..workers { places.has(worker) } by {
+    prove places[place_of(worker, workers)] == worker
+  }
+
+  places[opening..] + places[..opening]
 }
 
 fn plan_turn(rhythms: [Rhythm], worker: Int, rival: Int, from: Int) -> Turn {
@@ -96,9 +106,48 @@ fn common_period(rhythms: [Rhythm]) -> Size {
   period
 }
 
+spec fn is_on_real_footfalls(turn: Turn, rhythms: [Rhythm]) -> Bool {
+  0 <= turn.worker < rhythms.size
+    and rhythms[turn.worker].falls_on(turn.clean)
+    and 0 <= turn.rival < rhythms.size
+    and rhythms[turn.rival].falls_on(turn.toss)
+}
+
+// Goes round the running order, and gives each of the turns an equal share of the loop.
+fn spread_turns(rhythms: [Rhythm], order: [Int], count: Int, beats: Int) -> List<Turn> {
+  require 0 < order.size <= count
+  claim every turn in result { is_on_real_footfalls(turn, rhythms) }
+  claim every worker in order {
+    any turn in result { turn.worker == worker }
+  }
+
+  turns = List.filled_by(
+    count,
+    index => plan_turn(
+      rhythms,
+      worker: order[index % order.size],
+      rival: order[(index + order.size - 1) % order.size],
+      from: lead_in + index * (beats / count) + index * (beats % count) / count,
+    ),
+  )
+
+  prove every index in 0..order.size { turns[index].worker == order[index] }
+  turns
+}
+
 // `opening` is the place in the running order that goes first.
 pub fn plan(take rhythms: List<Rhythm>, opening: Int) -> Programme {
   require rhythms.size >= 2, 0 <= opening < rhythms.size
+  claim if succeeds { result.rhythms == old rhythms }
+  claim if succeeds {
+    every turn in result.turns { is_on_real_footfalls(turn, result.rhythms) }
+  }
+
+  claim if succeeds {
+    every worker in 0..result.rhythms.size {
+      any turn in result.turns { turn.worker == worker }
+    }
+  }
 
   workers = rhythms.size
   longest_rest = rhythms.map(rhythm => rhythm.longest_rest()).max() else panic("there are workers")
@@ -107,15 +156,6 @@ pub fn plan(take rhythms: List<Rhythm>, opening: Int) -> Programme {
 
   // If the rhythms take long to line up, everyone has several turns.
   count = beats / round_beats * workers
-  turns = List.filled_by(
-    count,
-    index => plan_turn(
-      rhythms,
-      worker: worker_at((opening + index) % workers, workers),
-      rival: worker_at((opening + index + workers - 1) % workers, workers),
-      from: lead_in + index * (beats / count) + index * (beats % count) / count,
-    ),
-  )
-
+  turns = spread_turns(rhythms, running_order(workers, opening), count, beats)
   Programme { rhythms, beats, turns }
 }
