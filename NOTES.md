@@ -12,3 +12,14 @@
 5. The loop has no visible join.
 6. One marked wine stain can be followed through every tub and home again.
 7. The same options give the same picture.
+
+## Other rules
+- A worker stomps on every footfall of his rhythm, except from his last stomp until he has lowered his splatted toga, and except for those that he sits out.
+- He sits a footfall out only when the routing can't get him a tile for it, or can't find a rival to take his. That's common with two workers, and rare with more unless their rhythms are lopsided. The marker in the floor keeps time regardless.
+- A tile flies at most three tubs, and the old stain at most two.
+- The old stain is the first tile to hit each spotless toga.
+- The turns go out along every other tub and back along the rest. If the loop is long enough, everyone has several, and the old stain comes home after each round.
+- A rhythm may be in either case, and needs at least one footfall. `L` is the worker's own left, which is the viewer's right.
+- Rhythms are refused if the beats until they line up are too many to count.
+- With more than 14 workers, the names repeat.
+- A viewer that doesn't animate shows the first frame.
