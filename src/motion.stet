@@ -14,6 +14,27 @@ pub table Ease | spline: Str {
   smooth       | ".4 0 .6 1"
 }
 
+// Returns one coordinate of a spline that runs from 0 to 1, and has these two control points.
+fn bezier(first: F64, second: F64, along: F64) -> F64 {
+  left = 1.0 - along
+  3.0 * along * left * (first * left + second * along) + along.powi(3)
+}
+
+// Returns how much of a move is made in this fraction of its time. It reads the same spline that
+// the viewer is given, so that the two can't disagree.
+fn Ease.progress(self, fraction: F64) -> F64 {
+  [x1, y1, x2, y2] = @spline.words().filter_map(word => word.to_float())
+    else panic("a spline has two control points")
+
+  var low = 0.0, high = 1.0
+  for _ in 0..40 {
+    middle = (low + high) / 2.0
+    if bezier(x1, x2, middle) < fraction { low = middle } else { high = middle }
+  }
+
+  bezier(y1, y2, low)
+}
+
 // `ease` is how the value is reached from the key before.
 pub data Key { tick: Int, value: List<Int>, ease: Ease }
 
@@ -59,16 +80,17 @@ fn Track.closed(self) -> List<Key> {
   @keys + [Key { ..@keys[0], tick: @keys[0].tick + @period }]
 }
 
-// Returns the value at any tick, as if every move were steady.
+// Returns the value that a viewer shows at any tick, to the nearest whole number.
 pub fn Track.value_at(self, tick: Int) -> List<Int> {
   keys = @closed()
   time = keys[0].tick + (tick - keys[0].tick).floor_mod(@period)
   after = keys.partition_point(key => key.tick <= time)
   from = keys[after - 1]
   to = keys[after]
+  progress = to.ease.progress(F64(time - from.tick) / F64(to.tick - from.tick))
   List.filled_by(from.value.size, index => {
-    change = to.value[index] - from.value[index]
-    from.value[index] + change * (time - from.tick) / (to.tick - from.tick)
+    change = F64(to.value[index] - from.value[index]) * progress
+    from.value[index] + (change.round().to_int() else panic("a move stays between its ends"))
   })
 }
 

@@ -37,6 +37,7 @@ class Animation:
         self.values = [numbers(value) for value in element.get("values").split(";")]
         splines = element.get("keySplines")
         self.splines = splines and [numbers(spline) for spline in splines.split(";")]
+        self.attribute, self.kind = element.get("attributeName"), element.get("type")
 
         # A browser ignores an animation that's malformed, and one that doesn't close would jump.
         assert self.begin <= 0 and element.get("repeatCount") == "indefinite"
@@ -44,6 +45,7 @@ class Animation:
         assert len(self.times) == len(self.values) and self.values[0] == self.values[-1]
         assert len({len(value) for value in self.values}) == 1
         assert not self.splines or len(self.splines) == len(self.times) - 1
+        assert (element.get("calcMode") == "spline") == bool(self.splines)
 
     def at(self, beat):
         time = (beat * BEAT - self.begin) % self.period / self.period
@@ -199,6 +201,20 @@ def check_join(picture):
             later.remove(next(t for t in later if t[0] == kind and math.dist(t[1], pose) < 0.5))
 
 
+def check_still_pose(picture):
+    """A viewer that doesn't animate shows each element's own attribute."""
+    for element, animation in picture.animations.items():
+        written = element.get(animation.attribute)
+        if animation.kind:
+            kind, written = written.rstrip(")").split("(")
+            assert kind == animation.kind
+
+        # A pose is written in whole pixels, degrees or percent.
+        unit = 0.01 if animation.kind == "scale" or animation.attribute == "opacity" else 1
+        for still, moving in zip(numbers(written), animation.at(0), strict=True):
+            assert abs(still - moving) < unit, "the still pose isn't the first frame"
+
+
 for arguments in [
     "",
     "--seed 2 --rivals 2",
@@ -214,3 +230,4 @@ for arguments in [
     check_clean_moments(picture)
     check_old_stain(picture)
     check_join(picture)
+    check_still_pose(picture)
