@@ -5,6 +5,8 @@ It knows nothing of the routing. It reads where the tiles, feet, togas and judge
 animation elements alone.
 """
 import bisect
+import collections
+import functools
 import math
 import os
 import subprocess
@@ -12,7 +14,11 @@ import xml.etree.ElementTree as ET
 
 BEAT = 0.25  # seconds
 BAY, MARGIN, RIM, PARTITION_TOP = 240, 30, 510, 478
+GOLD = "#f2b632"
+REACH = 3  # tubs
 SVG = "{http://www.w3.org/2000/svg}"
+
+Throw = collections.namedtuple("Throw", "source target start end")
 
 
 def numbers(text):
@@ -71,7 +77,13 @@ class Picture:
         cast = root.find(SVG + "desc").text.split(": ")[1].split(", ")
         self.rhythms = [entry.split()[1] for entry in cast]
         self.tiles = marked(root, "tile")
+        [self.old_stain] = [tile for tile in self.tiles if tile.get("class") == "tile wine old"]
         self.togas = marked(root, "toga")
+        [self.home] = [
+            worker
+            for worker, bay in enumerate(marked(root, "bay"))
+            if any(path.get("fill") == GOLD for path in bay.findall(SVG + "path"))
+        ]
         self.legs = [
             {"L": self.within(marked(bay, "left")[0])[0], "R": self.within(marked(bay, "right")[0])[0]}
             for bay in marked(root, "bay")
@@ -105,6 +117,28 @@ class Picture:
         side = tub_x(worker) - self.judge_place.at(beat)[0]
         return math.copysign(1, side) * self.judge_facing.at(beat)[0] > -0.99
 
+    def watched(self, beat):
+        """Returns the bay that's just in front of the judge."""
+        return bay_of(self.judge_place.at(beat)[0] + self.judge_facing.at(beat)[0] * BAY / 2)
+
+    @functools.cache
+    def throws(self, tile):
+        """Returns each of a tile's flights that starts in the first loop."""
+        is_flying = lambda beat: self.pose(tile, beat + 0.5)[3] > 1
+        bay_at = lambda beat: bay_of(self.pose(tile, beat)[0])
+        found = []
+        for start in range(self.beats):
+            if is_flying(start) and not is_flying(start - 1):
+                end = next(beat for beat in range(start, start + 99) if not is_flying(beat))
+                found.append(Throw(bay_at(start), bay_at(end), start, end))
+        return found
+
+    def all_throws(self):
+        return [throw for tile in self.tiles for throw in self.throws(tile)]
+
+    def last_stomp(self, worker, before):
+        return max(t.start for t in self.all_throws() if t.source == worker and t.start < before)
+
     def stains(self, beat):
         """Returns how many tiles lie on each toga, and checks that the rest are in the air."""
         counts = [0] * len(self.togas)
@@ -131,12 +165,10 @@ def bay_of(x):
     return int(x - MARGIN) // BAY
 
 
-def flights(picture, tile):
-    """Yields the beats on which a tile takes off and lands, for each flight in the first loop."""
-    is_flying = lambda beat: picture.pose(tile, beat + 0.5)[3] > 1
-    for beat in range(picture.beats):
-        if is_flying(beat) and not is_flying(beat - 1):
-            yield beat, next(end for end in range(beat, beat + 99) if not is_flying(end))
+def check_cast(picture, arguments):
+    words = arguments.split()
+    given = [pattern for option, pattern in zip(words, words[1:]) if option == "-r"]
+    assert picture.rhythms[: len(given)] == given, "a worker has the wrong rhythm"
 
 
 def check_footfalls(picture):
@@ -152,11 +184,12 @@ def check_footfalls(picture):
                     stomps[worker, beat] = (tub_x(worker) + ankle_x, ankle_y)
 
     for tile in picture.tiles:
-        for start, end in flights(picture, tile):
+        for source, target, start, end in picture.throws(tile):
             x, y, _, _ = picture.pose(tile, start)
-            ankle = stomps.pop((bay_of(x), start))
+            ankle = stomps.pop((source, start))
             assert math.dist((x, y), ankle) < 12, "a tile took off away from the foot"
-            assert bay_of(picture.pose(tile, end)[0]) != bay_of(x), "a tile fell in its own tub"
+            assert target != source, "a tile fell in its own tub"
+            assert abs(target - source) <= REACH, "a tile flew too far"
             for step in range(41):
                 x, y, _, _ = picture.pose(tile, start + (end - start) * step / 40)
                 is_at_partition = abs((x - MARGIN + BAY / 2) % BAY - BAY / 2) < 16
@@ -177,18 +210,35 @@ def check_clean_moments(picture):
     assert len(flourished) == len(picture.togas), "somebody had no clean moment"
 
 
-def check_old_stain(picture):
-    [stain] = [tile for tile in picture.tiles if tile.get("class") == "tile wine old"]
-    landings = [end for _, end in flights(picture, stain)]
-    tubs = [bay_of(picture.pose(stain, beat)[0]) for beat in landings]
-    assert set(tubs) == set(range(len(picture.togas))), "the old stain missed a tub"
-    assert tubs[-1] == bay_of(picture.pose(stain, 0)[0]), "the old stain didn't come home"
-    for worker, beat in zip(tubs, landings):
-        assert picture.stains(beat - 0.1)[worker] == 0 and picture.raised(worker, beat) > 250
-        assert picture.is_seen(worker, beat + 1), "the judge didn't turn back"
+def check_old_stain(picture, rounds):
+    tour = picture.throws(picture.old_stain)
+    home = picture.home
+    assert tour[0].source == home, "the old stain doesn't start at the gold name plate"
+
+    # Each round goes out along every other tub, and back along the rest.
+    workers = len(picture.togas)
+    order = [*range(0, workers, 2), *reversed(range(1, workers, 2))]
+    first = order.index(home) + 1
+    assert [throw.target for throw in tour] == (order[first:] + order[:first]) * rounds
+
+    for _, worker, _, splat in tour:
+        assert picture.raised(worker, splat) > 250, "the splat missed the flourish"
+        assert picture.stains(splat - 0.1)[worker] == 0, "the toga wasn't spotless"
+        assert picture.stains(splat + 0.1)[worker] == 1, "the old stain wasn't the first to hit"
+        assert picture.is_seen(worker, splat + 1), "the judge didn't turn back"
+
+
+def check_judge(picture):
+    """He's watching each worker until just before the toga comes clean, and then a rival."""
+    for _, worker, _, splat in picture.throws(picture.old_stain):
+        clean = picture.last_stomp(worker, splat)
+        assert picture.watched(clean - 1) == worker, "the judge was looking away already"
+        assert picture.watched(clean) in set(range(len(picture.togas))) - {worker}
 
 
 def check_join(picture):
+    assert all(picture.beats % len(rhythm) == 0 for rhythm in picture.rhythms)
+
     carriers = {id(each) for tile in picture.tiles for each in picture.around(tile)}
     for animation in picture.animations.values():
         assert id(animation) in carriers or picture.beats % round(animation.period / BEAT) == 0
@@ -215,19 +265,25 @@ def check_still_pose(picture):
             assert abs(still - moving) < unit, "the still pose isn't the first frame"
 
 
-for arguments in [
-    "",
-    "--seed 2 --rivals 2",
-    "--seed -3 --rivals 6",
-    "-r LR -r LR",
-    "-r LR -r L.........",
-    "-r L..R. -r LR. -r R......",
-    "-r LR -r L..... -r L..... -r L..... -r LR",
+# Each command line is followed by how many turns it gives each worker.
+for arguments, rounds in [
+    ("", 1),
+    ("--seed 2 --rivals 2", 1),
+    ("--seed -3 --rivals 6", 1),
+    ("-r LR -r LR", 1),
+    ("-r LR -r L.........", 1),
+    ("-r L..R. -r LR. -r R......", 1),
+    ("-r LR -r L..... -r L..... -r L..... -r LR", 1),
+    ("-r LRLRLRLRLR. -r L.R.L.R.L.R.L", 2),
+    ("-r LR -r L.R..L. -r L..R..L.R.. -r LR.", 3),
+    ("-r LR.L.R. -r LR.L.R.LR.. -r LR.L.R.LR..L.", 11),
 ]:
     print("playing", arguments, flush=True)
     picture = Picture(arguments)
+    check_cast(picture, arguments)
     check_footfalls(picture)
     check_clean_moments(picture)
-    check_old_stain(picture)
+    check_old_stain(picture, rounds)
+    check_judge(picture)
     check_join(picture)
     check_still_pose(picture)
