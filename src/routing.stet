@@ -75,12 +75,13 @@ fn Stomps.of(programme: Programme, edit rng: random.Rng) -> Stomps {
 fn shortest_flight(from: Stomp, to: Stomp) -> Int { 2 + (from.worker - to.worker).abs() }
 
 // Returns the flight that gets a tile from one stomp into the toga in time for another, which is
-// `lag` beats later. Returns none if it can't be done.
+// `lag` beats later. Returns none if it can't be done. The loft is dropped if there's no time for
+// it.
 fn flight_between(from: Stomp, to: Stomp, lag: Int) -> Int? {
   until_splat = lag - to.since_splat
-  unhurried = max(shortest_flight(from, to), until_splat + splat_alone) + from.loft
-  flight = min(unhurried, lag - 1)
-  if shortest_flight(from, to) <= flight <= longest_flight { flight } else { none }
+  least = max(shortest_flight(from, to), until_splat + splat_alone)
+  most = min(longest_flight, lag - 1)
+  if least <= most { min(least + from.loft, most) } else { none }
 }
 
 fn ugliness(from: Stomp, to: Stomp, lag: Int, flight: Int) -> Int {
