@@ -6,9 +6,11 @@ pub data Offer { item: Size, cost: Int }
 // A way to hand over an item, at the end of a chain of swaps that's `distance` long.
 data Swap { distance: Int, buyer: Size, offer: Offer }
 
-type Market {
-  bought: List<Offer?>,  // by buyer
-  owners: List<Size?>,   // by item
+// There are as many items as buyers, and the offers leave some way to serve them all.
+pub type Market {
+  offers: List<List<Offer>>,  // by buyer
+  bought: List<Offer?>,       // by buyer
+  owners: List<Size?>,        // by item
 
   // With these added to the costs, every buyer holds the offer that's cheapest for him.
   surcharges: List<Int>,
@@ -18,13 +20,15 @@ fn is_shorter(a: Swap, b: Swap) -> Bool { a.distance < b.distance }
 
 fn Market.price(self, offer: Offer) -> Int { offer.cost + @surcharges[offer.item] }
 
+fn Market.held_by(self, buyer: Size) -> Offer { @bought[buyer] else panic("the buyer was served") }
+
 // Searches outward from the newcomer until it reaches an item that nobody owns. Returns the best
 // way to each item that it settled, with the free one last.
-fn Market.search(self, offers: [List<Offer>], newcomer: Size) -> Map<Size, Swap> {
+fn Market.search(self, newcomer: Size) -> Map<Size, Swap> {
   var settled = Map<Size, Swap>(), shortest = Map<Size, Int>(), frontier = Heap<Swap>()
   var buyer = newcomer, spent = 0
   loop {
-    for offer in offers[buyer] {
+    for offer in @offers[buyer] {
       distance = spent + @price(offer)
       if shortest.get(offer.item) is some(known) and known <= distance { continue }
       shortest[offer.item] = distance
@@ -38,12 +42,12 @@ fn Market.search(self, offers: [List<Offer>], newcomer: Size) -> Map<Size, Swap>
     nearest = frontier.pop(is_shorter) else panic("there's a way to serve every buyer")
     settled[nearest.offer.item] = nearest
     buyer = @owners[nearest.offer.item] else return settled
-    spent = nearest.distance - @price(@bought[buyer] else panic("an owner has bought his item"))
+    spent = nearest.distance - @price(@held_by(buyer))
   }
 }
 
-fn Market.serve(edit self, offers: [List<Offer>], newcomer: Size) {
-  settled = @search(offers, newcomer)
+fn Market.serve(edit self, newcomer: Size) {
+  settled = @search(newcomer)
   var swap = settled.values().last() else panic("a search ends at an item")
   for item, reached in settled { @surcharges[item] += swap.distance - reached.distance }
 
@@ -55,14 +59,37 @@ fn Market.serve(edit self, offers: [List<Offer>], newcomer: Size) {
   }
 }
 
-// Returns each buyer's item. There are as many items as buyers, and some way to serve them all.
-pub fn cheapest(offers: [List<Offer>]) -> List<Size> {
+// Serves every buyer.
+pub fn Market.new(take offers: List<List<Offer>>) -> Market {
+  size = offers.size
   var market = Market {
-    bought: List.filled(offers.size, none),
-    owners: List.filled(offers.size, none),
-    surcharges: List.filled(offers.size, 0),
+    offers,
+    bought: List.filled(size, none),
+    owners: List.filled(size, none),
+    surcharges: List.filled(size, 0),
   }
 
-  for buyer in 0..offers.size { market.serve(offers, buyer) }
-  market.bought.map(offer => offer?.item else panic("every buyer was served"))
+  for buyer in 0..size { market.serve(buyer) }
+  market
+}
+
+// Returns each buyer's item.
+pub fn Market.items(self) -> List<Size> {
+  List.filled_by(@bought.size, buyer => @held_by(buyer).item)
+}
+
+// Returns how much the other buyers would lose by giving this item up.
+pub fn Market.surcharge(self, item: Size) -> Int { @surcharges[item] }
+
+// Makes one more offer, if it would save the buyer more than `margin`, and swaps items to suit.
+// Returns whether it did. Once no offer is accepted at a margin of 0, none could lower the total.
+pub fn Market.tempt(edit self, buyer: Size, offer: Offer, margin: Int) -> Bool {
+  held = @held_by(buyer)
+  if @price(held) - @price(offer) <= margin { return false }
+
+  @offers[buyer].push(offer)
+  @owners[held.item] = none
+  @bought[buyer] = none
+  @serve(buyer)
+  true
 }

@@ -14,14 +14,14 @@ test "an early buyer gives way to a later one" {
     [Offer { item: 0, cost: 9 }],
   ]
 
-  expect cheapest(offers) == [1, 0]
+  expect Market(offers).items() == [1, 0]
 }
 
-expect cheapest([]).is_empty()
+expect Market([]).items().is_empty()
 
-test "no other assignment is cheaper" (costs: [[u8?; 5]; 5]) {
-  // A buyer can always have the item with his own number, so there's a way to serve them all.
-  offers = List.filled_by(5, buyer => {
+// A buyer can always have the item with his own number, so there's a way to serve them all.
+fn offers_at(costs: [[u8?; 5]; 5]) -> List<List<Offer>> {
+  List.filled_by(5, buyer => {
     var row = List<Offer>()
     for item, cost in costs[buyer] {
       if cost is not none or item == buyer { row.push(Offer { item, cost: cost else 255 }) }
@@ -29,8 +29,9 @@ test "no other assignment is cheaper" (costs: [[u8?; 5]; 5]) {
 
     row
   })
+}
 
-  items = cheapest(offers)
+fn expect_cheapest(offers: [List<Offer>], items: [Size]) {
   expect items.sorted() == [0, 1, 2, 3, 4]
 
   var total = 0
@@ -39,4 +40,34 @@ test "no other assignment is cheaper" (costs: [[u8?; 5]; 5]) {
   }
 
   expect least_cost(offers, 0, []) == total
+}
+
+test "no other assignment is cheaper" (costs: [[u8?; 5]; 5]) {
+  offers = offers_at(costs)
+  expect_cheapest(offers, Market(offers).items())
+}
+
+test "nor is one if the offers come late" (costs: [[u8?; 5]; 5]) {
+  offers = offers_at(costs)
+  var market = Market(List.filled_by(5, buyer => offers[buyer].filter(each => each.item == buyer)))
+  loop {
+    var accepted = 0
+    for buyer, row in offers {
+      for offer in row {
+        if market.tempt(buyer, offer, margin: 0) { accepted += 1 }
+      }
+    }
+
+    if accepted == 0 { break }
+  }
+
+  expect_cheapest(offers, market.items())
+}
+
+test "a late offer has to beat the margin" {
+  var market = Market([[Offer { item: 0, cost: 9 }], [Offer { item: 1, cost: 9 }]])
+  expect not market.tempt(0, Offer { item: 1, cost: 4 }, margin: 5)
+  expect market.tempt(0, Offer { item: 1, cost: 4 }, margin: 4)
+  expect market.tempt(1, Offer { item: 0, cost: 4 }, margin: 4)
+  expect market.items() == [1, 0]
 }

@@ -4,7 +4,7 @@
 // turn, and every stomp supplies one. So routing is an assignment of stomps to stomps, around the
 // loop. A stomp that's assigned to itself neither needs a tile nor supplies one, and is sat out.
 import random
-import ./assignment { Offer }
+import ./assignment { Market, Offer }
 import ./programme { Programme, old_stain_flight }
 
 // How many tubs away a tile can be thrown.
@@ -125,7 +125,7 @@ pub fn route(programme: Programme, edit rng: random.Rng) -> Throws {
   stomps = Stomps.of(programme, edit rng)
   offers = List.filled_by(stomps.all.size, index => stomps.sources(programme, index, edit rng))
   var throws = Throws { old_stain: [], others: [] }
-  for index, source in assignment.cheapest(offers) {
+  for index, source in Market(offers).items() {
     if source == index { continue }
     from = stomps.all[source]
     to = stomps.all[index]
