@@ -19,7 +19,7 @@ const splat_alone = 2
 // How long a tile should lie in a toga, so that there's a fair pile to be seen.
 const ideal_stay = 11
 
-// How many of each rival's latest stomps are considered as the source of a tile.
+// How many of each rival's latest stomps are offered at first as the source of a tile.
 const sources_per_rival = 16
 
 // This outweighs any number of ugly throws that it might save.
@@ -72,25 +72,52 @@ fn Stomps.of(programme: Programme, edit rng: random.Rng) -> Stomps {
   stomps
 }
 
-fn shortest_flight(from: Stomp, to: Stomp) -> Int { 2 + (from.worker - to.worker).abs() }
+fn rivals_in_reach(programme: Programme, worker: Int) -> List<Int> {
+  var rivals = List<Int>()
+  for rival in max(worker - reach, 0)..min(worker + reach + 1, programme.rhythms.size) {
+    if rival != worker { rivals.push(rival) }
+  }
+
+  rivals
+}
+
+fn shortest_flight(from: Int, to: Int) -> Int { 2 + (from - to).abs() }
+
+// A tile lands at least a beat before the stomp that needs it.
+fn shortest_lag(from: Int, to: Int) -> Int { shortest_flight(from, to) + 1 }
+
+// Returns the beats from one stomp to another. If they're too close for a throw, the second is the
+// next loop's.
+fn lag_between(programme: Programme, from: Stomp, to: Stomp) -> Int {
+  least = shortest_lag(from.worker, to.worker)
+  least + programme.wrap(to.beat - from.beat - least)
+}
 
 // Returns the flight that gets a tile from one stomp into the toga in time for another, which is
 // `lag` beats later. Returns none if it can't be done. The loft is dropped if there's no time for
 // it.
 fn flight_between(from: Stomp, to: Stomp, lag: Int) -> Int? {
   until_splat = lag - to.since_splat
-  least = max(shortest_flight(from, to), until_splat + splat_alone)
+  least = max(shortest_flight(from.worker, to.worker), until_splat + splat_alone)
   most = min(longest_flight, lag - 1)
   if least <= most { min(least + from.loft, most) } else { none }
 }
 
 fn ugliness(from: Stomp, to: Stomp, lag: Int, flight: Int) -> Int {
-  hang = flight - shortest_flight(from, to) - from.loft
+  hang = flight - shortest_flight(from.worker, to.worker) - from.loft
   stay_error = lag - flight - min(ideal_stay, to.since_splat * 2 / 3)
   3 * hang * hang + stay_error * stay_error
 }
 
-// Returns the stomps that could supply the tile that this one needs.
+// Offers the rival's stomp that's `lag` beats before this one, if he has one that can supply it.
+fn Stomps.offer(self, programme: Programme, to: Stomp, rival: Int, lag: Int) -> Offer? {
+  item = try @by_place.get((rival, programme.wrap(to.beat - lag)))
+  from = @all[item]
+  if from.role is :toss { return none }
+  Offer { item, cost: ugliness(from, to, lag, try flight_between(from, to, lag)) }
+}
+
+// Returns the latest stomps that could supply the tile that this one needs.
 fn Stomps.sources(self, programme: Programme, index: Size, edit rng: random.Rng) -> List<Offer> {
   to = @all[index]
   if to.role is :last(turn_index) {
@@ -102,15 +129,11 @@ fn Stomps.sources(self, programme: Programme, index: Size, edit rng: random.Rng)
 
   var offers = List<Offer>()
   if to.role is :plain { offers.push(Offer { item: index, cost: sitting_out_cost }) }
-  for rival in max(to.worker - reach, 0)..min(to.worker + reach + 1, programme.rhythms.size) {
-    if rival == to.worker { continue }
+  for rival in rivals_in_reach(programme, to.worker) {
     var found = 0
     for lag in 1..min(to.since_splat + longest_flight, programme.beats) {
-      item = @by_place.get((rival, programme.wrap(to.beat - lag))) else continue
-      from = @all[item]
-      if from.role is :toss { continue }
-      flight = flight_between(from, to, lag) else continue
-      offers.push(Offer { item, cost: ugliness(from, to, lag, flight) + rng.below(12) })
+      offer = @offer(programme, to, rival, lag) else continue
+      offers.push(Offer { ..offer, cost: offer.cost + rng.below(12) })
       found += 1
       if found == sources_per_rival { break }
     }
@@ -119,13 +142,57 @@ fn Stomps.sources(self, programme: Programme, index: Size, edit rng: random.Rng)
   offers
 }
 
+// Offers each stomp the least wanted of all the earlier ones that could supply it, in case that
+// saves somebody from sitting out. Returns whether any took it. Offering every source from the
+// start would do the same, but is ten times slower for 40 workers.
+fn Stomps.offer_earlier_sources(self, programme: Programme, edit market: Market) -> Bool {
+  // What can supply one stomp can supply the rest of its spell, so each beat is only searched once.
+  var spare: Size? = none, searched_to = -longest_flight, is_taken = false
+  for index, to in @all {
+    if to.role is :last(_) {
+      spare = none
+      searched_to = -longest_flight
+      continue
+    }
+
+    for rival in rivals_in_reach(programme, to.worker) {
+      least = shortest_lag(rival, to.worker)
+      for lag in reverse least..least + to.since_splat - searched_to {
+        Offer { item, .. } = @offer(programme, to, rival, lag) else continue
+        if market.surcharge(item) <= market.surcharge(spare else item) { spare = item }
+      }
+    }
+
+    searched_to = to.since_splat
+    from = @all[spare else continue]
+    offer = @offer(programme, to, from.worker, lag_between(programme, from, to))
+      else panic("an earlier source is still in time")
+    if market.tempt(index, offer, margin: sitting_out_cost / 2) { is_taken = true }
+  }
+
+  is_taken
+}
+
+fn is_anyone_sitting_out(sources: [Size]) -> Bool {
+  for index, source in sources {
+    if source == index { return true }
+  }
+
+  false
+}
+
 // There's always a way: if every plain stomp is sat out, then each worker's last stomp supplies
 // the toss that follows it, and the programme has left time for that.
 pub fn route(programme: Programme, edit rng: random.Rng) -> Throws {
   stomps = Stomps.of(programme, edit rng)
   offers = List.filled_by(stomps.all.size, index => stomps.sources(programme, index, edit rng))
+  var market = Market(offers)
+  while is_anyone_sitting_out(market.items()) {
+    if not stomps.offer_earlier_sources(programme, edit market) { break }
+  }
+
   var throws = Throws { old_stain: [], others: [] }
-  for index, source in Market(offers).items() {
+  for index, source in market.items() {
     if source == index { continue }
     from = stomps.all[source]
     to = stomps.all[index]
@@ -133,7 +200,7 @@ pub fn route(programme: Programme, edit rng: random.Rng) -> Throws {
     if from.role is :toss {
       throws.old_stain.push(throw)
     } else {
-      lag = programme.wrap(to.beat - from.beat)
+      lag = lag_between(programme, from, to)
       flight = flight_between(from, to, lag) else panic("only possible throws are offered")
       throws.others.push(Throw { ..throw, flight })
     }

@@ -48,3 +48,83 @@ test "a loft never rules a throw out" {
   expect flight_between(from, to, lag: 25) == 20
   expect flight_between(from, to, lag: 26) is none
 }
+
+// The rest of this file is a plain model of the routing, which offers every throw that the rules
+// allow. It shares no helper or limit with the real one, apart from the market.
+
+// A footfall between two of a worker's turns. `beat` is counted on from the splat before it.
+data Footfall { worker: Int, beat: Int, splat: Int, is_last: Bool, is_toss: Bool }
+
+fn footfalls_of(plan: Programme) -> List<Footfall> {
+  var all = List<Footfall>()
+  for turn in plan.turns {
+    var beat = turn.splat() + 7
+    loop {
+      now = beat % plan.beats
+      is_last = plan.turns.any(each => each.worker == turn.worker and each.clean == now)
+      is_toss = plan.turns.any(each => each.rival == turn.worker and each.toss == now)
+      if plan.rhythms[turn.worker].falls_on(beat) {
+        all.push(Footfall { worker: turn.worker, beat, splat: turn.splat(), is_last, is_toss })
+      }
+
+      if is_last { break }
+      beat += 1
+    }
+  }
+
+  all
+}
+
+// Whether a tile from one footfall can land in time to be left in the toga by another.
+fn can_supply(from: Footfall, to: Footfall, beats: Int) -> Bool {
+  tubs = (from.worker - to.worker).abs()
+  if not 1 <= tubs <= 3 { return false }
+  for stomp in [from.beat - 2 * beats, from.beat - beats, from.beat, from.beat + beats] {
+    if max(stomp + 2 + tubs, to.splat + 2) <= min(stomp + 20, to.beat - 1) { return true }
+  }
+
+  false
+}
+
+// Returns the most footfalls that any routing could play.
+fn most_stomps(plan: Programme) -> Int {
+  footfalls = footfalls_of(plan)
+
+  // The old stain's throws are settled, so a toss supplies no tile, and a last stomp needs none.
+  suppliers = footfalls.filter(footfall => not footfall.is_toss)
+  buyers = footfalls.filter(footfall => not footfall.is_last)
+  offers = buyers.map(to => {
+    var row = List<Offer>()
+    for item, from in suppliers {
+      if from == to { row.push(Offer { item, cost: 1 }) }
+      if can_supply(from, to, plan.beats) { row.push(Offer { item, cost: 0 }) }
+    }
+
+    row
+  })
+
+  var played = footfalls.size
+  for buyer, item in Market(offers).items() {
+    if suppliers[item] == buyers[buyer] { played -= 1 }
+  }
+
+  played
+}
+
+fn stomps_made(plan: Programme, seed: Int) -> Int {
+  var rng = random.new(seed)
+  throws = route(plan, edit rng)
+  throws.old_stain.size + throws.others.size
+}
+
+test "nobody sits out a footfall that he could have played" (troupe: Troupe, seed: u8) {
+  set_time_limit(120s)
+  plan = programme.plan(troupe.rhythms(), troupe.opening())
+  expect stomps_made(plan, seed) == most_stomps(plan)
+}
+
+test "nor if it takes a deep pile, a long flight or several rounds" {
+  patterns = each("LR LR", "..L ..L", "LL RLRRRRLRRLLRLLLL", "LRLRLRLRLR. L.R.L.R.L.R.L")
+  plan = programme.plan(rhythms_of(patterns), each(0, 1))
+  expect stomps_made(plan, seed: each(0..3)) == most_stomps(plan)
+}

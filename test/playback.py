@@ -16,6 +16,7 @@ BEAT = 0.25  # seconds
 BAY, MARGIN, RIM, PARTITION_TOP = 240, 30, 510, 478
 GOLD = "#f2b632"
 REACH = 3  # tubs
+LONGEST_FLIGHT, SPLAT_ALONE, RESUME_AFTER = 20, 2, 7  # beats
 SVG = "{http://www.w3.org/2000/svg}"
 
 Throw = collections.namedtuple("Throw", "source target start end")
@@ -198,6 +199,64 @@ def check_footfalls(picture):
     assert not stomps, "a stomp threw no tile"
 
 
+def check_nobody_idles(picture):
+    """No other way of throwing the tiles would let the workers play more of their footfalls.
+
+    Each step is a change that could be made to where one tile is, with the number of stomps that
+    it adds. Any better way differs from this one by rings of such steps, and one ring would gain.
+    """
+    beats, workers = picture.beats, range(len(picture.togas))
+    tour = picture.throws(picture.old_stain)
+    played = {(throw.source, throw.start): throw for throw in picture.all_throws()}
+
+    # The turns are taken as given. A tile can be stomped a beat after it has landed.
+    fixed, closed = {(throw.source, throw.start) for throw in tour}, set()
+    for _, worker, _, splat in tour:
+        clean = picture.last_stomp(worker, splat)
+        fixed |= {(worker, beat) for beat in range(clean, splat + RESUME_AFTER)}
+        closed |= {(worker, beat) for beat in range(clean + 1, splat + SPLAT_ALONE + 1)}
+
+    landings = collections.Counter((throw.target, throw.end % beats) for throw in played.values())
+    tub = lambda worker, beat: ("tub", worker, beat % beats)
+    is_open = lambda worker, beat: (worker, beat % beats) not in closed
+    steps = collections.defaultdict(list)
+    for beat in range(beats):
+        lying = picture.stains(beat + 0.1)
+        for worker, rhythm in enumerate(picture.rhythms):
+            # One more tile may lie here until the next beat, or one fewer if there's one to spare.
+            if is_open(worker, beat) and is_open(worker, beat + 1):
+                steps[tub(worker, beat)].append((tub(worker, beat + 1), 0))
+                if lying[worker] - landings[worker, beat] > 1:
+                    steps[tub(worker, beat + 1)].append((tub(worker, beat), 0))
+
+            # A stomp may be added, taken back or aimed somewhere else.
+            foot, throw = ("foot", worker, beat), played.get((worker, beat))
+            if throw and throw not in tour:
+                steps[tub(throw.target, throw.end + 1)].append((foot, 0))
+            if (worker, beat) not in fixed and rhythm[beat % len(rhythm)] != ".":
+                if throw:
+                    steps[foot].append((tub(worker, beat), -1))
+                else:
+                    steps[tub(worker, beat)].append((foot, 1))
+            for rival in workers:
+                distance = abs(rival - worker)
+                for end in range(beat + 2 + distance, beat + LONGEST_FLIGHT + 1):
+                    if 1 <= distance <= REACH and is_open(rival, end + 1):
+                        steps[foot].append((tub(rival, end + 1), 0))
+
+    # A path with no ring in it can't gain more than all the footfalls that are sat out.
+    sat_out = sum(gain == 1 for onward in steps.values() for _, gain in onward)
+    best = collections.Counter()
+    waiting = [place for place in steps if place[0] == "tub"]
+    while waiting:
+        place = waiting.pop()
+        for following, gain in steps[place]:
+            if best[place] + gain > best[following]:
+                best[following] = best[place] + gain
+                assert best[following] <= sat_out, "a footfall was sat out for nothing"
+                waiting.append(following)
+
+
 def check_clean_moments(picture):
     flourished = set()
     for quarter in range(4 * picture.beats):
@@ -272,6 +331,7 @@ for arguments, rounds in [
     ("--seed -3 --rivals 6", 1),
     ("-r LR -r LR", 1),
     ("-r LR -r L.........", 1),
+    ("-r ..L -r ..L --seed 31", 1),
     ("-r L..R. -r LR. -r R......", 1),
     ("-r LR -r L..... -r L..... -r L..... -r LR", 1),
     ("-r LRLRLRLRLR. -r L.R.L.R.L.R.L", 2),
@@ -282,6 +342,7 @@ for arguments, rounds in [
     picture = Picture(arguments)
     check_cast(picture, arguments)
     check_footfalls(picture)
+    check_nobody_idles(picture)
     check_clean_moments(picture)
     check_old_stain(picture, rounds)
     check_judge(picture)
