@@ -19,10 +19,14 @@ const splat_alone = 2
 // How long a tile should lie in a toga, so that there's a fair pile to be seen.
 const ideal_stay = 11
 
+// A stay that's off by more than this is no uglier. Otherwise one that spanned a very long rest
+// would cost more than sitting out.
+const worst_stay_error = 100
+
 // How many of each rival's latest stomps are offered at first as the source of a tile.
 const sources_per_rival = 16
 
-// This outweighs any number of ugly throws that it might save.
+// This outweighs tens of thousands of the ugliest throws.
 const sitting_out_cost = 1_000_000_000
 
 // `stomp` is a beat of the first loop, and `flight` is how many beats later the tile lands.
@@ -105,7 +109,8 @@ fn flight_between(from: Stomp, to: Stomp, lag: Int) -> Int? {
 
 fn ugliness(from: Stomp, to: Stomp, lag: Int, flight: Int) -> Int {
   hang = flight - shortest_flight(from.worker, to.worker) - from.loft
-  stay_error = lag - flight - min(ideal_stay, to.since_splat * 2 / 3)
+  ideal = min(ideal_stay, to.since_splat * 2 / 3)
+  stay_error = min((lag - flight - ideal).abs(), worst_stay_error)
   3 * hang * hang + stay_error * stay_error
 }
 

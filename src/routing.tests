@@ -128,3 +128,9 @@ test "nor if it takes a deep pile, a long flight or several rounds" {
   plan = programme.plan(rhythms_of(patterns), each(0, 1))
   expect stomps_made(plan, seed: each(0..3)) == most_stomps(plan)
 }
+
+test "nor if a tile has to lie for hours" {
+  slow = "LR" + ".".repeat(50_000)
+  plan = programme.plan(rhythms_of("{slow} {slow}"), 0)
+  expect stomps_made(plan, seed: 1) == most_stomps(plan)
+}
