@@ -1,5 +1,5 @@
 // Decides how long the loop is, and when each worker has his moment. All times are in beats.
-import ./rhythm { Rhythm }
+import ./rhythm { Rhythm, repeats_after_whole_patterns }
 
 pub const old_stain_flight = 5
 
@@ -94,12 +94,25 @@ fn plan_turn(rhythms: [Rhythm], worker: Int, rival: Int, from: Int) -> Turn {
   Turn { worker, rival, clean, toss: rhythms[rival].next_footfall(clean + reply_after) }
 }
 
+spec fn all_fit(rhythms: [Rhythm], beats: Int) -> Bool {
+  every rhythm in rhythms { beats % rhythm.steps.size == 0 }
+}
+
 // Returns the fewest beats after which all of the rhythms start together again.
 fn common_period(rhythms: [Rhythm]) -> Size {
+  claim if succeeds { result > 0 and all_fit(rhythms, result) }
+
   var period: Size = 1
-  for rhythm in rhythms {
+  for at, rhythm in rhythms {
+    invariant period > 0 and every earlier in 0..at { period % rhythms[earlier].steps.size == 0 }
+
     size = rhythm.steps.size
     longer = period.checked_mul(size / size.gcd(period)) else fail LoopTooLong {}
+    proof is_common_multiple(period, size, size.gcd(period))
+    prove every earlier in 0..at { longer % rhythms[earlier].steps.size == 0 } by {
+      divides_a_multiple(rhythms[earlier].steps.size, period, longer)
+    }
+
     period = Size.of(longer) else fail LoopTooLong {}
   }
 
@@ -134,10 +147,16 @@ fn spread_turns(rhythms: [Rhythm], order: [Int], count: Int, beats: Int) -> List
   turns
 }
 
+// Everyone's rhythm runs on across the join, for ever, as if there were none.
+pub spec fn Programme.has_no_join(self) -> Bool {
+  @beats > 0 and every rhythm in @rhythms { rhythm.repeats_after(@beats) }
+}
+
 // `opening` is the place in the running order that goes first.
 pub fn plan(take rhythms: List<Rhythm>, opening: Int) -> Programme {
   require rhythms.size >= 2, 0 <= opening < rhythms.size
   claim if succeeds { result.rhythms == old rhythms }
+  claim if succeeds { result.has_no_join() }
   claim if succeeds {
     every turn in result.turns { is_on_real_footfalls(turn, result.rhythms) }
   }
@@ -151,10 +170,29 @@ pub fn plan(take rhythms: List<Rhythm>, opening: Int) -> Programme {
   workers = rhythms.size
   longest_rest = rhythms.map(rhythm => rhythm.longest_rest()).max() else panic("there are workers")
   round_beats = workers * (turn_beats + 2 * longest_rest)
-  beats = round_beats.round_up(common_period(rhythms))
+  period = common_period(rhythms)
+  beats = round_beats.round_up(period)
+  prove every rhythm in rhythms { rhythm.repeats_after(beats) } by {
+    divides_a_multiple(rhythm.steps.size, period, beats)
+    repeats_after_whole_patterns(rhythm, beats)
+  }
 
   // If the rhythms take long to line up, everyone has several turns.
   count = beats / round_beats * workers
   turns = spread_turns(rhythms, running_order(workers, opening), count, beats)
   Programme { rhythms, beats, turns }
+}
+
+proof fn divides_a_multiple(small: Int, middle: Int, large: Int) {
+  require small > 0, middle > 0, large >= 0, middle % small == 0, large % middle == 0
+  claim large % small == 0
+
+  prove large == small * (middle / small * (large / middle))
+}
+
+proof fn is_common_multiple(a: Int, b: Int, factor: Int) {
+  require a > 0, b > 0, factor > 0, a % factor == 0, b % factor == 0
+  claim a * (b / factor) > 0 and a * (b / factor) % a == 0 and a * (b / factor) % b == 0
+
+  prove a * (b / factor) == b * (a / factor)
 }

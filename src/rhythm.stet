@@ -42,6 +42,18 @@ pub fn Rhythm.foot_at(self, beat: Int) -> Foot? { @steps[beat.floor_mod(@steps.s
 
 pub fn Rhythm.falls_on(self, beat: Int) -> Bool { @foot_at(beat) is not none }
 
+// Whether the same foot, or the same rest, always comes again this many beats later.
+pub spec fn Rhythm.repeats_after(self, beats: Int) -> Bool {
+  every a: Int, b: Int {
+    if b == a + beats { @foot_at(a) == @foot_at(b) }
+  }
+}
+
+pub proof fn repeats_after_whole_patterns(rhythm: Rhythm, beats: Int) {
+  require beats % rhythm.steps.size == 0
+  claim rhythm.repeats_after(beats)
+}
+
 // Returns the first footfall that's on or after this beat.
 pub fn Rhythm.next_footfall(self, from: Int) -> Int {
   claim result >= from and @falls_on(result)
