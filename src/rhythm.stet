@@ -1,4 +1,6 @@
 // A worker's rhythm: a pattern of footfalls and rests, one to a beat, that repeats for ever.
+part proofs/rhythm
+
 import random
 
 pub type Foot = left | right
@@ -40,7 +42,15 @@ pub fn Rhythm.pattern(self) -> Text {
 // Returns the foot that comes down on this beat, or none if it's a rest.
 pub fn Rhythm.foot_at(self, beat: Int) -> Foot? { @steps[beat.floor_mod(@steps.size)] }
 
-pub fn Rhythm.falls_on(self, beat: Int) -> Bool { @foot_at(beat) is not none }
+pub spec fn Rhythm.is_footfall(self, beat: Int) -> Bool {
+  @steps[beat.floor_mod(@steps.size)] is not none
+}
+
+pub fn Rhythm.falls_on(self, beat: Int) -> Bool {
+  claim result == @is_footfall(beat)
+
+  @foot_at(beat) is not none
+}
 
 // Whether the same foot, or the same rest, always comes again this many beats later.
 pub spec fn Rhythm.repeats_after(self, beats: Int) -> Bool {
@@ -56,19 +66,36 @@ pub proof fn repeats_after_whole_patterns(rhythm: Rhythm, beats: Int) {
 
 // Returns the first footfall that's on or after this beat.
 pub fn Rhythm.next_footfall(self, from: Int) -> Int {
-  claim result >= from and @falls_on(result)
-  claim every beat in from..result { not @falls_on(beat) }
+  claim result >= from and @is_footfall(result)
+  claim every beat in from..result { not @is_footfall(beat) }
 
   var beat = from
   while not @falls_on(beat) { beat += 1 }
   beat
 }
 
+// Whether there's a footfall on this beat, or at most `wait` beats later.
+pub spec fn Rhythm.falls_within(self, from: Int, wait: Int) -> Bool {
+  any beat in from..from + wait + 1 { @is_footfall(beat) }
+}
+
+pub spec fn Rhythm.rests_at_most(self, wait: Int) -> Bool {
+  every from: Int { @falls_within(from, wait) }
+}
+
 // Returns the most beats that anyone has to wait for a footfall.
 pub fn Rhythm.longest_rest(self) -> Int {
+  claim result >= 0 and @rests_at_most(result)
+
   var longest = 0
   for beat in 0..@steps.size {
+    invariant longest >= 0 and @recovers_within(beat, longest)
+
     if @falls_on(beat) { longest = max(longest, @next_footfall(beat + 1) - beat - 1) }
+  }
+
+  prove every from: Int { @falls_within(from, longest) } by {
+    every_wait_is_short(self, from, longest)
   }
 
   longest
