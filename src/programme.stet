@@ -1,4 +1,6 @@
 // Decides how long the loop is, and when each worker has his moment. All times are in beats.
+part proofs/programme
+
 import ./rhythm { Rhythm, repeats_after_whole_patterns }
 
 pub const old_stain_flight = 5
@@ -85,10 +87,21 @@ fn running_order(workers: Size, opening: Int) -> List<Int> {
   places[opening..] + places[..opening]
 }
 
+spec fn all_rest_at_most(rhythms: [Rhythm], rest: Int) -> Bool {
+  every rhythm in rhythms { rhythm.rests_at_most(rest) }
+}
+
 fn plan_turn(rhythms: [Rhythm], worker: Int, rival: Int, from: Int) -> Turn {
   claim result.worker == worker and result.rival == rival
   claim rhythms[worker].falls_on(result.clean) and rhythms[rival].falls_on(result.toss)
   claim from <= result.clean < result.toss
+  claim every rest: Int {
+    if all_rest_at_most(rhythms, rest) { result.toss <= from + reply_after + 2 * rest }
+  } by {
+    prove rhythms[worker].falls_within(from, rest)
+    prove result.clean <= from + rest
+    prove rhythms[rival].falls_within(result.clean + reply_after, rest)
+  }
 
   clean = rhythms[worker].next_footfall(from)
   Turn { worker, rival, clean, toss: rhythms[rival].next_footfall(clean + reply_after) }
@@ -126,6 +139,31 @@ spec fn is_on_real_footfalls(turn: Turn, rhythms: [Rhythm]) -> Bool {
     and rhythms[turn.rival].falls_on(turn.toss)
 }
 
+// Returns where this turn's share of the loop starts, without multiplying `beats` up.
+fn share_start(index: Int, count: Int, beats: Int) -> Int {
+  require 0 <= index < count, beats >= 0
+  claim result == exact_start(index, count, beats)
+
+  lead_in + index * (beats / count) + index * (beats % count) / count
+}
+
+// The judge has at least this long to walk from one turn to the next.
+spec fn has_time_between(earlier: Turn, later_clean: Int) -> Bool {
+  earlier.toss + old_stain_flight + resume_after + 8 <= later_clean - glance
+}
+
+// Every turn is inside the loop, and is well over before any later one begins, even the next
+// loop's. So the judge is never wanted in two places.
+spec fn are_one_at_a_time(turns: [Turn], beats: Int) -> Bool {
+  (every turn in turns {
+    glance < turn.clean < turn.toss < beats - old_stain_flight - resume_after
+  })
+    and every later in 0..turns.size, earlier in 0..later {
+      has_time_between(turns[earlier], turns[later].clean)
+    }
+    and every last in turns, first in turns { has_time_between(last, first.clean + beats) }
+}
+
 // Goes round the running order, and gives each of the turns an equal share of the loop.
 fn spread_turns(rhythms: [Rhythm], order: [Int], count: Int, beats: Int) -> List<Turn> {
   require 0 < order.size <= count
@@ -134,13 +172,39 @@ fn spread_turns(rhythms: [Rhythm], order: [Int], count: Int, beats: Int) -> List
     any turn in result { turn.worker == worker }
   }
 
+  claim every rest: Int {
+    if rest >= 0 and all_rest_at_most(rhythms, rest) and count * (turn_beats + 2 * rest) <= beats {
+      are_one_at_a_time(result, beats)
+    }
+  } by {
+    spec share = turn_beats + 2 * rest
+    prove every index in 0..count {
+      exact_start(index, count, beats) <= result[index].clean < result[index].toss
+        and result[index].toss <= exact_start(index, count, beats) + reply_after + 2 * rest
+    }
+
+    prove exact_start(count, count, beats) == lead_in + beats
+    prove every index in 0..count {
+      lead_in <= exact_start(index, count, beats)
+        and exact_start(index, count, beats) + share <= lead_in + beats
+    } by {
+      shares_are_wide(index, count, count, beats, share)
+    }
+
+    prove every later in 0..count, earlier in 0..later {
+      has_time_between(result[earlier], result[later].clean)
+    } by {
+      shares_are_wide(earlier, later, count, beats, share)
+    }
+  }
+
   turns = List.filled_by(
     count,
     index => plan_turn(
       rhythms,
       worker: order[index % order.size],
       rival: order[(index + order.size - 1) % order.size],
-      from: lead_in + index * (beats / count) + index * (beats % count) / count,
+      from: share_start(index, count, beats),
     ),
   )
 
@@ -152,11 +216,13 @@ pub spec fn Programme.has_no_join(self) -> Bool {
   @beats > 0 and every rhythm in @rhythms { rhythm.repeats_after(@beats) }
 }
 
+pub spec fn Programme.has_one_turn_at_a_time(self) -> Bool { are_one_at_a_time(@turns, @beats) }
+
 // `opening` is the place in the running order that goes first.
 pub fn plan(take rhythms: List<Rhythm>, opening: Int) -> Programme {
   require rhythms.size >= 2, 0 <= opening < rhythms.size
   claim if succeeds { result.rhythms == old rhythms }
-  claim if succeeds { result.has_no_join() }
+  claim if succeeds { result.has_no_join() and result.has_one_turn_at_a_time() }
   claim if succeeds {
     every turn in result.turns { is_on_real_footfalls(turn, result.rhythms) }
   }
@@ -179,20 +245,8 @@ pub fn plan(take rhythms: List<Rhythm>, opening: Int) -> Programme {
 
   // If the rhythms take long to line up, everyone has several turns.
   count = beats / round_beats * workers
+  proof whole_rounds_fit(beats, workers, turn_beats + 2 * longest_rest)
+  prove all_rest_at_most(rhythms, longest_rest)
   turns = spread_turns(rhythms, running_order(workers, opening), count, beats)
   Programme { rhythms, beats, turns }
-}
-
-proof fn divides_a_multiple(small: Int, middle: Int, large: Int) {
-  require small > 0, middle > 0, large >= 0, middle % small == 0, large % middle == 0
-  claim large % small == 0
-
-  prove large == small * (middle / small * (large / middle))
-}
-
-proof fn is_common_multiple(a: Int, b: Int, factor: Int) {
-  require a > 0, b > 0, factor > 0, a % factor == 0, b % factor == 0
-  claim a * (b / factor) > 0 and a * (b / factor) % a == 0 and a * (b / factor) % b == 0
-
-  prove a * (b / factor) == b * (a / factor)
 }
