@@ -38,6 +38,10 @@ pub fn Turn.looks_away(self) -> Int { @clean - glance }
 
 // The neighbor whom the judge turns to, on the side that he came from. He stands between the two.
 pub fn Turn.decoy(self) -> Int {
+  claim if @rival != @worker {
+    result != @worker and min(@worker, @rival) <= result <= max(@worker, @rival)
+  }
+
   if @rival < @worker { @worker - 1 } else { @worker + 1 }
 }
 
@@ -74,9 +78,20 @@ spec fn place_of(worker: Int, workers: Int) -> Int {
   if worker % 2 == 0 { worker / 2 } else { workers - (worker + 1) / 2 }
 }
 
+spec fn are_near(a: Int, b: Int) -> Bool { a != b and -2 <= a - b <= 2 }
+
+// Returns the place before this one, in a ring.
+spec fn previous(place: Int, size: Int) -> Int {
+  if place == 0 { size - 1 } else { place - 1 }
+}
+
+spec fn goes_in_short_hops(order: [Int]) -> Bool {
+  every place in 0..order.size { are_near(order[previous(place, order.size)], order[place]) }
+}
+
 fn running_order(workers: Size, opening: Int) -> List<Int> {
-  require 0 <= opening < workers
-  claim result.size == workers
+  require workers >= 2, 0 <= opening < workers
+  claim result.size == workers and goes_in_short_hops(result)
   claim every worker in 0..workers { result.has(worker) }
 
   places = List.filled_by(workers, place => worker_at(place, workers))
@@ -84,6 +99,7 @@ fn running_order(workers: Size, opening: Int) -> List<Int> {
     prove places[place_of(worker, workers)] == worker
   }
 
+  prove goes_in_short_hops(places)
   places[opening..] + places[..opening]
 }
 
@@ -164,12 +180,29 @@ spec fn are_one_at_a_time(turns: [Turn], beats: Int) -> Bool {
     and every last in turns, first in turns { has_time_between(last, first.clean + beats) }
 }
 
+// Each turn's rival had the turn before it, one or two tubs away.
+spec fn pass_the_stain_on(turns: [Turn]) -> Bool {
+  every index in 0..turns.size {
+    turns[index].rival == turns[previous(index, turns.size)].worker
+      and are_near(turns[index].rival, turns[index].worker)
+  }
+}
+
 // Goes round the running order, and gives each of the turns an equal share of the loop.
 fn spread_turns(rhythms: [Rhythm], order: [Int], count: Int, beats: Int) -> List<Turn> {
   require 0 < order.size <= count
   claim every turn in result { is_on_real_footfalls(turn, rhythms) }
   claim every worker in order {
     any turn in result { turn.worker == worker }
+  }
+
+  claim if count % order.size == 0 and goes_in_short_hops(order) { pass_the_stain_on(result) } by {
+    prove every index in 0..count {
+      result[index].rival == result[previous(index, count)].worker
+        and are_near(result[index].rival, result[index].worker)
+    } by {
+      rings_agree(index, count, order.size)
+    }
   }
 
   claim every rest: Int {
@@ -218,11 +251,14 @@ pub spec fn Programme.has_no_join(self) -> Bool {
 
 pub spec fn Programme.has_one_turn_at_a_time(self) -> Bool { are_one_at_a_time(@turns, @beats) }
 
+pub spec fn Programme.passes_the_stain_on(self) -> Bool { pass_the_stain_on(@turns) }
+
 // `opening` is the place in the running order that goes first.
 pub fn plan(take rhythms: List<Rhythm>, opening: Int) -> Programme {
   require rhythms.size >= 2, 0 <= opening < rhythms.size
   claim if succeeds { result.rhythms == old rhythms }
   claim if succeeds { result.has_no_join() and result.has_one_turn_at_a_time() }
+  claim if succeeds { result.passes_the_stain_on() }
   claim if succeeds {
     every turn in result.turns { is_on_real_footfalls(turn, result.rhythms) }
   }

@@ -32,3 +32,10 @@ proof fn whole_rounds_fit(beats: Int, workers: Int, share: Int) {
   claim beats / (workers * share) * workers * share <= beats
   claim beats / (workers * share) * workers % workers == 0
 }
+
+// Going back one turn goes back one place in the running order, even across the join.
+proof fn rings_agree(index: Int, count: Int, size: Int) {
+  require size > 0, count % size == 0, 0 <= index < count
+  claim (index + size - 1) % size == previous(index, count) % size
+  claim (index + size - 1) % size == previous(index % size, size)
+}
