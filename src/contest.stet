@@ -1,10 +1,13 @@
 // A whole contest, and the check that it keeps the rules. The check looks only at the finished
 // circuits and turns, so the routing is free to change.
+part proofs/contest
+
 import random
 import ./circuits { Circuit }
 import ./programme { Programme, Turn }
-import ./rhythm { Rhythm }
+import ./rhythm { Rhythm, repeats_after_whole_patterns }
 import ./routing
+import ./rules
 
 pub data Contest { programme: Programme, old_stain: Circuit, others: List<Circuit> }
 
@@ -39,6 +42,8 @@ pub fn stage(take rhythms: List<Rhythm>, edit rng: random.Rng) -> Contest {
 
 // Returns the first rule that the contest breaks.
 pub fn Contest.foul(self) -> Foul? {
+  claim if result is none { @programme.has_no_join() and rules.conserves_dirt(self) }
+
   if not @rhythms_fit() { return :visible_join }
   if not @tiles_carry_on() { return :dirt_made_or_destroyed }
   if not @footfalls_are_real() { return :false_footfall }
@@ -61,20 +66,40 @@ pub fn Contest.foul(self) -> Foul? {
 }
 
 fn Contest.rhythms_fit(self) -> Bool {
-  @programme.rhythms.all(rhythm => @programme.beats % rhythm.steps.size == 0)
-}
-
-// Every tile takes off from the tub that it last landed in, and only after it has landed.
-fn Contest.tiles_carry_on(self) -> Bool {
-  for circuit in @circuits() {
-    for index, throw in circuit.throws {
-      next = circuit.throws[(index + 1) % circuit.throws.size]
-      leaves = circuit.leaves_after(index, @programme.beats)
-      if next.from != throw.to or not (throw.stomp < throw.lands() < leaves) { return false }
+  claim if result { @programme.has_no_join() } by {
+    prove every rhythm in @programme.rhythms { rhythm.repeats_after(@programme.beats) } by {
+      repeats_after_whole_patterns(rhythm, @programme.beats)
     }
   }
 
-  true
+  beats = @programme.beats
+  beats > 0 and @programme.rhythms.all(rhythm => beats % rhythm.steps.size == 0)
+}
+
+// The tile takes off from the tub that it last landed in, and only after it has landed.
+fn carries_on(circuit: Circuit, beats: Int) -> Bool {
+  claim result == (circuit.throws.size > 0 and rules.is_unbroken(circuit, beats))
+
+  for index, throw in circuit.throws {
+    next = circuit.throws[(index + 1) % circuit.throws.size]
+    leaves = circuit.leaves_after(index, beats)
+    if next.from != throw.to or not (throw.stomp < throw.lands() < leaves) { return false }
+  }
+
+  not circuit.throws.is_empty()
+}
+
+fn Contest.tiles_carry_on(self) -> Bool {
+  require @programme.beats > 0
+  claim if result { rules.conserves_dirt(self) } by {
+    prove every circuit in rules.circuits_of(self) {
+      rules.is_always_in_one_place(circuit, @programme.beats)
+    } by {
+      unbroken_is_in_one_place(circuit, @programme.beats)
+    }
+  }
+
+  @circuits().all(circuit => carries_on(circuit, @programme.beats))
 }
 
 // Every throw has a footfall to itself, on a toga that's in its tub, and goes to a rival.

@@ -29,6 +29,12 @@ test "the check sees a tile that leaves before it has landed" {
   expect contest.foul() == :dirt_made_or_destroyed
 }
 
+test "the check sees a tile that's nowhere" {
+  var contest = staged("L.R. LR. LR..")
+  contest.others.push(Circuit { dirt: :soot, loops: 1, throws: [] })
+  expect contest.foul() == :dirt_made_or_destroyed
+}
+
 test "the check sees a tile that takes off in a rest, and two that share a footfall" {
   var offbeat = staged("L.R. L.R."), doubled = staged("L.R. L.R.")
   offbeat.old_stain.throws[0].stomp += 1
