@@ -6,12 +6,14 @@ import random
 import ./circuits { Circuit }
 import ./programme { Programme, Turn }
 import ./rhythm { Rhythm, repeats_after_whole_patterns }
-import ./routing
+import ./routing { Throw }
 import ./rules
 
 pub data Contest { programme: Programme, old_stain: Circuit, others: List<Circuit> }
 
 pub fn Contest.circuits(self) -> List<Circuit> { @others + [@old_stain] }
+
+fn Contest.throws(self) -> List<Throw> { @circuits().flat_map(circuit => circuit.throws) }
 
 // The worker whose tub the old stain starts and ends in.
 pub fn Contest.home(self) -> Int { @old_stain.throws[0].from }
@@ -43,6 +45,7 @@ pub fn stage(take rhythms: List<Rhythm>, edit rng: random.Rng) -> Contest {
 // Returns the first rule that the contest breaks.
 pub fn Contest.foul(self) -> Foul? {
   claim if result is none { @programme.has_no_join() and rules.conserves_dirt(self) }
+  claim if result is none { rules.has_real_footfalls(self) }
 
   if not @rhythms_fit() { return :visible_join }
   if not @tiles_carry_on() { return :dirt_made_or_destroyed }
@@ -102,20 +105,49 @@ fn Contest.tiles_carry_on(self) -> Bool {
   @circuits().all(circuit => carries_on(circuit, @programme.beats))
 }
 
-// Every throw has a footfall to itself, on a toga that's in its tub, and goes to a rival.
-fn Contest.footfalls_are_real(self) -> Bool {
-  var taken = Set<(Int, Int)>()
-  for turn in @programme.turns {
-    for beat in turn.clean + 1..turn.resumes() { taken.add((turn.worker, beat)) }
+// Returns each worker and beat at which his toga is out of his tub.
+fn flourishing_beats(turns: [Turn]) -> Set<(Int, Int)> {
+  claim every worker: Int, beat: Int {
+    if rules.is_flourishing(turns, worker, beat) { result.has((worker, beat)) }
   }
 
-  for circuit in @circuits() {
-    for throw in circuit.throws {
-      footfall = (throw.from, @programme.wrap(throw.stomp))
-      is_real = @programme.rhythms[throw.from].falls_on(throw.stomp) and not taken.has(footfall)
-      if not is_real or throw.to == throw.from { return false }
-      taken.add(footfall)
+  var beats = Set<(Int, Int)>()
+  for at, turn in turns {
+    invariant every done in 0..at {
+      every beat in turns[done].clean + 1..turns[done].resumes() {
+        beats.has((turns[done].worker, beat))
+      }
     }
+
+    for beat in turn.clean + 1..turn.resumes() { beats.add((turn.worker, beat)) }
+  }
+
+  beats
+}
+
+// Every throw has a footfall to itself, on a toga that's in its tub, and goes to a rival.
+fn Contest.footfalls_are_real(self) -> Bool {
+  require @programme.beats > 0
+  claim if result { rules.has_real_footfalls(self) }
+
+  throws = @throws()
+  flourishing = flourishing_beats(@programme.turns)
+  var taken = Set<(Int, Int)>()
+  for at, throw in throws {
+    invariant every done in 0..at {
+      rules.is_fair(throws[done], @programme)
+        and taken.has((throws[done].from, @programme.wrap(throws[done].stomp)))
+    }
+
+    invariant every later in 0..at, earlier in 0..later {
+      not rules.share_a_footfall(throws[earlier], throws[later], @programme.beats)
+    }
+
+    footfall = (throw.from, @programme.wrap(throw.stomp))
+    is_real = @programme.rhythms[throw.from].falls_on(throw.stomp) and not flourishing.has(footfall)
+    is_to_rival = throw.to != throw.from and 0 <= throw.to < @programme.rhythms.size
+    if not is_real or not is_to_rival or taken.has(footfall) { return false }
+    taken.add(footfall)
   }
 
   true

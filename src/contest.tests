@@ -43,6 +43,13 @@ test "the check sees a tile that takes off in a rest, and two that share a footf
   expect doubled.foul() == :false_footfall
 }
 
+test "the check sees a stomp on a toga that's overhead" {
+  var contest = staged("LR LR")
+  turn = contest.programme.turns[0]
+  contest.programme.turns.push(Turn { ..turn, clean: turn.clean - 1 })
+  expect contest.foul() == :false_footfall
+}
+
 test "the check sees a rhythm that's cut short by the join" {
   var contest = staged("L.R. L.R.")
   contest.programme.beats += 2

@@ -2,6 +2,7 @@
 // helper with the check in contest.stet, which is proved to pass only what keeps them.
 import ./circuits { Circuit }
 import ./contest { Contest }
+import ./programme { Programme, Turn }
 import ./routing { Throw }
 
 pub spec fn circuits_of(contest: Contest) -> [Circuit] { contest.others + [contest.old_stain] }
@@ -45,4 +46,41 @@ pub spec fn conserves_dirt(contest: Contest) -> Bool {
   every circuit in circuits_of(contest) {
     is_unbroken(circuit, beats) and is_always_in_one_place(circuit, beats)
   }
+}
+
+pub spec fn throws_of(contest: Contest) -> [Throw] {
+  circuits_of(contest).flat_map(circuit => circuit.throws)
+}
+
+// Returns the beat of the first loop that looks the same as this time.
+pub spec fn in_loop(time: Int, beats: Int) -> Int {
+  if beats > 0 { time.floor_mod(beats) } else { time }
+}
+
+// Whether the worker is between a last stomp and having his toga back in his tub.
+pub spec fn is_flourishing(turns: [Turn], worker: Int, beat: Int) -> Bool {
+  any turn in turns { turn.worker == worker and turn.clean < beat < turn.resumes() }
+}
+
+// It starts on a footfall of its worker's rhythm, with his toga under him, and goes to a rival.
+pub spec fn is_fair(throw: Throw, programme: Programme) -> Bool {
+  workers = programme.rhythms.size
+  0 <= throw.from < workers
+    and 0 <= throw.to < workers
+    and throw.to != throw.from
+    and programme.rhythms[throw.from].is_footfall(throw.stomp)
+    and not is_flourishing(programme.turns, throw.from, in_loop(throw.stomp, programme.beats))
+}
+
+pub spec fn share_a_footfall(a: Throw, b: Throw, beats: Int) -> Bool {
+  a.from == b.from and in_loop(a.stomp, beats) == in_loop(b.stomp, beats)
+}
+
+// Each tile takes off from a real footfall, which it has to itself.
+pub spec fn has_real_footfalls(contest: Contest) -> Bool {
+  throws = throws_of(contest)
+  (every throw in throws { is_fair(throw, contest.programme) })
+    and every later in 0..throws.size, earlier in 0..later {
+      not share_a_footfall(throws[earlier], throws[later], contest.programme.beats)
+    }
 }
