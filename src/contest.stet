@@ -46,6 +46,9 @@ pub fn stage(take rhythms: List<Rhythm>, edit rng: random.Rng) -> Contest {
 pub fn Contest.foul(self) -> Foul? {
   claim if result is none { @programme.has_no_join() and rules.conserves_dirt(self) }
   claim if result is none { rules.has_real_footfalls(self) }
+  claim if result is none {
+    rules.judge_misses_all(self) and rules.everyone_comes_clean(self)
+  }
 
   if not @rhythms_fit() { return :visible_join }
   if not @tiles_carry_on() { return :dirt_made_or_destroyed }
@@ -54,12 +57,7 @@ pub fn Contest.foul(self) -> Foul? {
 
   for worker, stained in @stained_beats() {
     own_turns = @programme.turns_of(worker)
-    for beat, is_stained in stained {
-      if not is_stained and not own_turns.any(turn => is_behind_judge(turn, beat)) {
-        return :judge_saw
-      }
-    }
-
+    if not is_only_spotless_behind_judge(own_turns, stained) { return :judge_saw }
     if own_turns.is_empty() or not own_turns.all(turn => is_spotless_until_splat(turn, stained)) {
       return :no_clean_moment
     }
@@ -161,20 +159,85 @@ fn Contest.old_stain_tours(self) -> Bool {
 
 // Returns, for each worker and each beat, whether any tile lies in his toga.
 fn Contest.stained_beats(self) -> List<List<Bool>> {
-  var stained = List.filled(@programme.rhythms.size, List.filled(@programme.beats, false))
-  for circuit in @circuits() {
-    for index, throw in circuit.throws {
-      for beat in throw.lands()..circuit.leaves_after(index, @programme.beats) {
-        stained[throw.to][@programme.wrap(beat)] = true
-      }
+  require @programme.beats > 0
+  claim is_grid(result, @programme.rhythms.size, @programme.beats)
+  claim every worker in 0..result.size, beat in 0..@programme.beats {
+    result[worker][beat] == not rules.is_spotless(self, worker, beat)
+  }
+
+  beats = @programme.beats
+  all = @circuits()
+  var stained = List.filled(@programme.rhythms.size, List.filled(beats, false))
+  for at, circuit in all {
+    invariant is_grid(stained, @programme.rhythms.size, beats)
+    invariant every worker in 0..stained.size, beat in 0..beats {
+      stained[worker][beat] == rules.is_stained_by(all[..at], beats, worker, beat)
     }
+
+    mark_circuit(edit stained, circuit, beats)
   }
 
   stained
 }
 
-fn is_behind_judge(turn: Turn, beat: Int) -> Bool { turn.looks_away() < beat < turn.splat() }
+spec fn is_grid(rows: [List<Bool>], workers: Int, beats: Int) -> Bool {
+  rows.size == workers and every row in rows { row.size == beats }
+}
+
+fn mark_circuit(edit stained: List<List<Bool>>, circuit: Circuit, beats: Int) {
+  require beats > 0
+  proved require is_grid(stained, stained.size, beats)
+  claim is_grid(stained, (old stained).size, beats)
+  claim every worker in 0..stained.size, beat in 0..beats {
+    stained[worker][beat]
+      == ((old stained)[worker][beat]
+        or rules.stains(circuit, circuit.throws.size, beats, worker, beat))
+  }
+
+  for index, throw in circuit.throws {
+    invariant is_grid(stained, (old stained).size, beats)
+    invariant every worker in 0..stained.size, beat in 0..beats {
+      stained[worker][beat]
+        == ((old stained)[worker][beat] or rules.stains(circuit, index, beats, worker, beat))
+    }
+
+    mark_stay(edit stained[throw.to], throw.lands(), circuit.leaves_after(index, beats))
+  }
+}
+
+fn mark_stay(edit stained: List<Bool>, from: Int, until: Int) {
+  require stained.size > 0
+  claim stained.size == (old stained).size
+  claim every beat in 0..stained.size {
+    stained[beat] == ((old stained)[beat] or rules.spans(from, until, stained.size, beat))
+  }
+
+  for time in from..until {
+    invariant stained.size == (old stained).size
+    invariant every beat in 0..stained.size {
+      stained[beat] == ((old stained)[beat] or rules.spans(from, time, stained.size, beat))
+    }
+
+    stained[time.floor_mod(stained.size)] = true
+  }
+}
+
+fn is_only_spotless_behind_judge(own_turns: [Turn], stained: [Bool]) -> Bool {
+  claim if result {
+    every beat in 0..stained.size {
+      stained[beat] or any turn in own_turns { rules.is_behind_judge(turn, turn.worker, beat) }
+    }
+  }
+
+  for beat, is_stained in stained {
+    if not is_stained and not own_turns.any(turn => turn.looks_away() < beat < turn.splat()) {
+      return false
+    }
+  }
+
+  true
+}
 
 fn is_spotless_until_splat(turn: Turn, stained: [Bool]) -> Bool {
-  turn.clean < turn.splat() and not stained[turn.clean..turn.splat()].has(true)
+  0 <= turn.clean < turn.splat() <= stained.size and not stained[turn.clean..turn.splat()].has(true)
 }

@@ -84,3 +84,54 @@ pub spec fn has_real_footfalls(contest: Contest) -> Bool {
       not share_a_footfall(throws[earlier], throws[later], contest.programme.beats)
     }
 }
+
+// Whether a tile that lies from one time until another is there on this beat of some loop.
+pub spec fn spans(from: Int, until: Int, beats: Int, beat: Int) -> Bool {
+  any time in from..until { in_loop(time, beats) == beat }
+}
+
+// Whether one of the circuit's first `count` throws leaves a tile in this toga on this beat.
+pub spec fn stains(circuit: Circuit, count: Int, beats: Int, worker: Int, beat: Int) -> Bool {
+  any index in 0..min(count, circuit.throws.size) {
+    circuit.throws[index].to == worker
+      and spans(landing(circuit.throws[index]), takeoff(circuit, index + 1, beats), beats, beat)
+  }
+}
+
+pub spec fn is_stained_by(circuits: [Circuit], beats: Int, worker: Int, beat: Int) -> Bool {
+  any circuit in circuits { stains(circuit, circuit.throws.size, beats, worker, beat) }
+}
+
+pub spec fn is_spotless(contest: Contest, worker: Int, beat: Int) -> Bool {
+  not is_stained_by(circuits_of(contest), contest.programme.beats, worker, beat)
+}
+
+// Whether the worker has made his last stomp, and the old stain has yet to hit. The judge is turned
+// away for all of that time.
+pub spec fn is_behind_judge(turn: Turn, worker: Int, beat: Int) -> Bool {
+  turn.worker == worker and turn.clean <= beat < turn.splat()
+}
+
+// The judge never sees a spotless toga.
+pub spec fn judge_misses_all(contest: Contest) -> Bool {
+  every worker in 0..contest.programme.rhythms.size, beat in 0..contest.programme.beats {
+    if is_spotless(contest, worker, beat) {
+      any turn in contest.programme.turns { is_behind_judge(turn, worker, beat) }
+    }
+  }
+}
+
+pub spec fn is_clean_moment(contest: Contest, turn: Turn) -> Bool {
+  0 <= turn.clean < turn.splat() <= contest.programme.beats
+    and every beat in turn.clean..turn.splat() { is_spotless(contest, turn.worker, beat) }
+}
+
+// Everyone has a turn, and is spotless throughout each one.
+pub spec fn everyone_comes_clean(contest: Contest) -> Bool {
+  turns = contest.programme.turns
+  every worker in 0..contest.programme.rhythms.size {
+    (any turn in turns { turn.worker == worker }) and every turn in turns {
+      if turn.worker == worker { is_clean_moment(contest, turn) }
+    }
+  }
+}
