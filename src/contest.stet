@@ -25,9 +25,16 @@ pub type Foul =
   | no_clean_moment
   | judge_saw
   | old_stain_strayed
+  | old_stain_upstaged
 
 pub fn stage(take rhythms: List<Rhythm>, edit rng: random.Rng) -> Contest {
-  claim if succeeds { result.foul() is none }
+  claim if succeeds { result.programme.rhythms == old rhythms }
+  claim if succeeds {
+    result.programme.has_one_turn_at_a_time() and result.programme.passes_the_stain_on()
+  }
+
+  // These hold because a contest with a foul stops the program.
+  claim if succeeds { result.foul() is none and rules.are_kept(result) }
 
   opening = rng.below(rhythms.size)
   plan = programme.plan(rhythms, opening)
@@ -44,11 +51,7 @@ pub fn stage(take rhythms: List<Rhythm>, edit rng: random.Rng) -> Contest {
 
 // Returns the first rule that the contest breaks.
 pub fn Contest.foul(self) -> Foul? {
-  claim if result is none { @programme.has_no_join() and rules.conserves_dirt(self) }
-  claim if result is none { rules.has_real_footfalls(self) }
-  claim if result is none {
-    rules.judge_misses_all(self) and rules.everyone_comes_clean(self)
-  }
+  claim if result is none { rules.are_kept(self) }
 
   if not @rhythms_fit() { return :visible_join }
   if not @tiles_carry_on() { return :dirt_made_or_destroyed }
@@ -63,6 +66,11 @@ pub fn Contest.foul(self) -> Foul? {
     }
   }
 
+  if not @old_stain_splats_alone() { return :old_stain_upstaged }
+
+  prove rules.judge_misses_all(self)
+  prove rules.everyone_comes_clean(self)
+  prove rules.old_stain_tours(self)
   none
 }
 
@@ -155,6 +163,23 @@ fn Contest.footfalls_are_real(self) -> Bool {
 fn Contest.old_stain_tours(self) -> Bool {
   landings = @old_stain.throws.map(throw => (throw.to, throw.lands()))
   @old_stain.loops == 1 and landings == @programme.turns.map(turn => (turn.worker, turn.splat()))
+}
+
+// No other tile lands with it.
+fn Contest.old_stain_splats_alone(self) -> Bool {
+  require @programme.beats > 0
+  claim if result {
+    every circuit in @others {
+      every throw in circuit.throws, turn in @programme.turns {
+        not rules.hits(throw, turn, @programme.beats)
+      }
+    }
+  }
+
+  splats = Set.of(@programme.turns.map(turn => (turn.worker, turn.splat())))
+  @others.all(circuit => {
+    not circuit.throws.any(throw => splats.has((throw.to, @programme.wrap(throw.lands()))))
+  })
 }
 
 // Returns, for each worker and each beat, whether any tile lies in his toga.

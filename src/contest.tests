@@ -81,3 +81,17 @@ test "the check sees an old stain that misses its splat" {
   contest.old_stain.throws[0].flight += 1
   expect contest.foul() == :old_stain_strayed
 }
+
+test "the check sees a tile that lands with the old stain" {
+  var contest = staged("L.R. L.R.")
+  turn = contest.programme.turns[0]
+  for edit circuit in contest.others {
+    for edit throw in circuit.throws {
+      if throw.from == turn.rival and contest.programme.wrap(throw.stomp) == turn.clean {
+        throw.flight = turn.splat() - turn.clean
+      }
+    }
+  }
+
+  expect contest.foul() == :old_stain_upstaged
+}

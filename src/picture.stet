@@ -5,6 +5,7 @@ import ./cast
 import ./contest { Contest }
 import ./judge
 import ./layout
+import ./rules
 import ./scenery
 import ./score
 import ./stains
@@ -12,6 +13,8 @@ import ./toga
 import ./worker as figure
 
 pub fn draw(contest: Contest, edit rng: random.Rng) -> Html {
+  proved require rules.are_kept(contest) and contest.programme.has_one_turn_at_a_time()
+
   rhythms = contest.programme.rhythms
   patterns = scenery.patterns(edit rng)
   characters = cast.deal(edit rng, rhythms.size)

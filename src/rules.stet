@@ -135,3 +135,37 @@ pub spec fn everyone_comes_clean(contest: Contest) -> Bool {
     }
   }
 }
+
+pub spec fn hits(throw: Throw, turn: Turn, beats: Int) -> Bool {
+  throw.to == turn.worker and in_loop(landing(throw), beats) == turn.splat()
+}
+
+// There's one old stain. It makes every splat by itself, visits every tub and is home after a loop.
+pub spec fn old_stain_tours(contest: Contest) -> Bool {
+  programme = contest.programme
+  tour = contest.old_stain.throws
+  contest.old_stain.loops == 1
+    and tour.size == programme.turns.size
+    and tour.size > 0
+    and tour[tour.size - 1].to == tour[0].from
+    and (every index, turn in programme.turns {
+      tour[index].to == turn.worker and landing(tour[index]) == turn.splat()
+    })
+    and (every worker in 0..programme.rhythms.size {
+      any throw in tour { throw.to == worker }
+    })
+    and every circuit in contest.others {
+      every throw in circuit.throws, turn in programme.turns {
+        not hits(throw, turn, programme.beats)
+      }
+    }
+}
+
+pub spec fn are_kept(contest: Contest) -> Bool {
+  contest.programme.has_no_join()
+    and conserves_dirt(contest)
+    and has_real_footfalls(contest)
+    and everyone_comes_clean(contest)
+    and judge_misses_all(contest)
+    and old_stain_tours(contest)
+}
