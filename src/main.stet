@@ -1,5 +1,6 @@
 import cli
 import io
+import markup
 import random
 import ./contest
 import ./picture
@@ -28,8 +29,9 @@ fn choose_rhythms(options: Options, edit rng: random.Rng) -> List<Rhythm> {
   given + rhythm.deal(edit rng, (options.rivals else usual) - given.size)
 }
 
-// The decor has its own stream, so that a change of rhythm doesn't redecorate the laundry.
-fn animate(options: Options) -> Text {
+// The decor has its own stream, so that a change of rhythm doesn't redecorate the laundry. With
+// no clock or Random to use, the same options always give the same picture.
+fn animate(options: Options) -> Text uses markup.any_html {
   var play = random.stream(options.seed, 0), decor = random.stream(options.seed, 1)
   rhythms = choose_rhythms(options, edit play)
   picture.draw(contest.stage(rhythms, edit play), edit decor).xml()

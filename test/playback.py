@@ -181,6 +181,7 @@ def check_footfalls(picture):
                 if ankle_y > RIM - 5 and leg.at(beat - 0.3)[5] < RIM - 35:
                     rhythm = picture.rhythms[worker]
                     assert rhythm[beat % len(rhythm)] == foot, "a stomp is out of rhythm"
+                    assert (ankle_x > 0) == (foot == "L"), "a worker's left isn't the viewer's right"
                     assert picture.raised(worker, beat) < 1, "a stomp has no toga under it"
                     stomps[worker, beat] = (tub_x(worker) + ankle_x, ankle_y)
 
@@ -300,7 +301,9 @@ def check_join(picture):
 
     carriers = {id(each) for tile in picture.tiles for each in picture.around(tile)}
     for animation in picture.animations.values():
-        assert id(animation) in carriers or picture.beats % round(animation.period / BEAT) == 0
+        # A tile may take several loops to go round, and all else has to fit in one.
+        beats = animation.period / BEAT
+        assert (beats % picture.beats if id(animation) in carriers else picture.beats % beats) == 0
 
     # Tiles of one kind may have traded places, but the frame has to look the same.
     for beat in (0.3, 17.7):
