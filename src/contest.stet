@@ -5,7 +5,7 @@ part proofs/contest
 import random
 import ./circuits { Circuit }
 import ./programme { Programme, Turn }
-import ./rhythm { Rhythm, repeats_after_whole_patterns }
+import ./rhythm { Rhythm }
 import ./routing { Throw }
 import ./rules
 
@@ -75,11 +75,7 @@ pub fn Contest.foul(self) -> Foul? {
 }
 
 fn Contest.rhythms_fit(self) -> Bool {
-  claim if result { @programme.has_no_join() } by {
-    prove every rhythm in @programme.rhythms { rhythm.repeats_after(@programme.beats) } by {
-      repeats_after_whole_patterns(rhythm, @programme.beats)
-    }
-  }
+  claim if result { @programme.has_no_join() }
 
   beats = @programme.beats
   beats > 0 and @programme.rhythms.all(rhythm => beats % rhythm.steps.size == 0)
@@ -194,7 +190,6 @@ fn Contest.stained_beats(self) -> List<List<Bool>> {
   all = @circuits()
   var stained = List.filled(@programme.rhythms.size, List.filled(beats, false))
   for at, circuit in all {
-    invariant is_grid(stained, @programme.rhythms.size, beats)
     invariant every worker in 0..stained.size, beat in 0..beats {
       stained[worker][beat] == rules.is_stained_by(all[..at], beats, worker, beat)
     }
@@ -221,10 +216,6 @@ fn mark_circuit(edit stained: List<List<Bool>>, circuit: Circuit, beats: Int) {
 
   for index, throw in circuit.throws {
     invariant is_grid(stained, (old stained).size, beats)
-    invariant every worker in 0..stained.size, beat in 0..beats {
-      stained[worker][beat]
-        == ((old stained)[worker][beat] or rules.stains(circuit, index, beats, worker, beat))
-    }
 
     mark_stay(edit stained[throw.to], throw.lands(), circuit.leaves_after(index, beats))
   }
@@ -237,14 +228,7 @@ fn mark_stay(edit stained: List<Bool>, from: Int, until: Int) {
     stained[beat] == ((old stained)[beat] or rules.spans(from, until, stained.size, beat))
   }
 
-  for time in from..until {
-    invariant stained.size == (old stained).size
-    invariant every beat in 0..stained.size {
-      stained[beat] == ((old stained)[beat] or rules.spans(from, time, stained.size, beat))
-    }
-
-    stained[time.floor_mod(stained.size)] = true
-  }
+  for time in from..until { stained[time.floor_mod(stained.size)] = true }
 }
 
 fn is_only_spotless_behind_judge(own_turns: [Turn], stained: [Bool]) -> Bool {

@@ -1,7 +1,7 @@
 // Decides how long the loop is, and when each worker has his moment. All times are in beats.
 part proofs/programme
 
-import ./rhythm { Rhythm, repeats_after_whole_patterns }
+import ./rhythm { Rhythm }
 
 pub const old_stain_flight = 5
 
@@ -99,7 +99,6 @@ fn running_order(workers: Size, opening: Int) -> List<Int> {
     prove places[place_of(worker, workers)] == worker
   }
 
-  prove goes_in_short_hops(places)
   places[opening..] + places[..opening]
 }
 
@@ -115,7 +114,6 @@ fn plan_turn(rhythms: [Rhythm], worker: Int, rival: Int, from: Int) -> Turn {
     if all_rest_at_most(rhythms, rest) { result.toss <= from + reply_after + 2 * rest }
   } by {
     prove rhythms[worker].falls_within(from, rest)
-    prove result.clean <= from + rest
     prove rhythms[rival].falls_within(result.clean + reply_after, rest)
   }
 
@@ -132,16 +130,9 @@ fn common_period(rhythms: [Rhythm]) -> Size {
   claim if succeeds { result > 0 and all_fit(rhythms, result) }
 
   var period: Size = 1
-  for at, rhythm in rhythms {
-    invariant period > 0 and every earlier in 0..at { period % rhythms[earlier].steps.size == 0 }
-
+  for rhythm in rhythms {
     size = rhythm.steps.size
     longer = period.checked_mul(size / size.gcd(period)) else fail LoopTooLong {}
-    proof is_common_multiple(period, size, size.gcd(period))
-    prove every earlier in 0..at { longer % rhythms[earlier].steps.size == 0 } by {
-      divides_a_multiple(rhythms[earlier].steps.size, period, longer)
-    }
-
     period = Size.of(longer) else fail LoopTooLong {}
   }
 
@@ -196,14 +187,7 @@ fn spread_turns(rhythms: [Rhythm], order: [Int], count: Int, beats: Int) -> List
     any turn in result { turn.worker == worker }
   }
 
-  claim if count % order.size == 0 and goes_in_short_hops(order) { pass_the_stain_on(result) } by {
-    prove every index in 0..count {
-      result[index].rival == result[previous(index, count)].worker
-        and are_near(result[index].rival, result[index].worker)
-    } by {
-      rings_agree(index, count, order.size)
-    }
-  }
+  claim if count % order.size == 0 and goes_in_short_hops(order) { pass_the_stain_on(result) }
 
   claim every rest: Int {
     if rest >= 0 and all_rest_at_most(rhythms, rest) and count * (turn_beats + 2 * rest) <= beats {
@@ -211,17 +195,16 @@ fn spread_turns(rhythms: [Rhythm], order: [Int], count: Int, beats: Int) -> List
     }
   } by {
     spec share = turn_beats + 2 * rest
+
+    // A turn waits for two footfalls, and its share has room for both waits.
     prove every index in 0..count {
       exact_start(index, count, beats) <= result[index].clean < result[index].toss
         and result[index].toss <= exact_start(index, count, beats) + reply_after + 2 * rest
     }
 
-    prove exact_start(count, count, beats) == lead_in + beats
     prove every index in 0..count {
       lead_in <= exact_start(index, count, beats)
         and exact_start(index, count, beats) + share <= lead_in + beats
-    } by {
-      shares_are_wide(index, count, count, beats, share)
     }
 
     prove every later in 0..count, earlier in 0..later {
@@ -276,12 +259,10 @@ pub fn plan(take rhythms: List<Rhythm>, opening: Int) -> Programme {
   beats = round_beats.round_up(period)
   prove every rhythm in rhythms { rhythm.repeats_after(beats) } by {
     divides_a_multiple(rhythm.steps.size, period, beats)
-    repeats_after_whole_patterns(rhythm, beats)
   }
 
   // If the rhythms take long to line up, everyone has several turns.
   count = beats / round_beats * workers
-  proof whole_rounds_fit(beats, workers, turn_beats + 2 * longest_rest)
   prove all_rest_at_most(rhythms, longest_rest)
   turns = spread_turns(rhythms, running_order(workers, opening), count, beats)
   Programme { rhythms, beats, turns }

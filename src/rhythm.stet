@@ -59,11 +59,6 @@ pub spec fn Rhythm.repeats_after(self, beats: Int) -> Bool {
   }
 }
 
-pub proof fn repeats_after_whole_patterns(rhythm: Rhythm, beats: Int) {
-  require beats % rhythm.steps.size == 0
-  claim rhythm.repeats_after(beats)
-}
-
 // Returns the first footfall that's on or after this beat.
 pub fn Rhythm.next_footfall(self, from: Int) -> Int {
   claim result >= from and @is_footfall(result)
@@ -89,8 +84,6 @@ pub fn Rhythm.longest_rest(self) -> Int {
 
   var longest = 0
   for beat in 0..@steps.size {
-    invariant longest >= 0 and @recovers_within(beat, longest)
-
     if @falls_on(beat) { longest = max(longest, @next_footfall(beat + 1) - beat - 1) }
   }
 

@@ -1,5 +1,6 @@
-// The rules of the contest, as they would be seen on each beat. Only claims use them. They share no
-// helper with the check in contest.stet, which is proved to pass only what keeps them.
+// The rules of the contest, as they would be seen on each beat. Only claims use them. The check in
+// contest.stet is proved to pass only what keeps them, so don't have the two share their helpers.
+// All that they have in common is a turn's timetable.
 import ./circuits { Circuit }
 import ./contest { Contest }
 import ./programme { Programme, Turn }

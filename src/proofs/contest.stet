@@ -9,35 +9,15 @@ proof fn takeoffs_rise(circuit: Circuit, beats: Int, earlier: Int, later: Int) {
   if earlier < later - 1 { takeoffs_rise(circuit, beats, earlier, later - 1) }
 }
 
-proof fn is_on_some_leg(circuit: Circuit, beats: Int, time: Int, count: Int) {
-  require 0 <= count
-  require rules.takeoff(circuit, 0, beats) <= time < rules.takeoff(circuit, count, beats)
-  claim any index in 0..count { rules.is_on_leg(circuit, index, beats, time) }
-  decreases count
-
-  if time < rules.takeoff(circuit, count - 1, beats) and count > 0 {
-    is_on_some_leg(circuit, beats, time, count - 1)
-  } else {
-    prove rules.is_on_leg(circuit, count - 1, beats, time)
-  }
-}
-
 proof fn unbroken_is_in_one_place(circuit: Circuit, beats: Int) {
   require beats > 0, circuit.throws.size > 0, rules.is_unbroken(circuit, beats)
   claim rules.is_always_in_one_place(circuit, beats)
 
   size = circuit.throws.size
-  start = rules.takeoff(circuit, 0, beats)
   takeoffs_rise(circuit, beats, 0, size)
   prove every later in 0..size, earlier in 0..later {
     rules.takeoff(circuit, earlier + 1, beats) <= rules.takeoff(circuit, later, beats)
   } by {
     if earlier + 1 < later { takeoffs_rise(circuit, beats, earlier + 1, later) }
-  }
-
-  prove every time in start..start + circuit.loops * beats {
-    any index in 0..size { rules.is_on_leg(circuit, index, beats, time) }
-  } by {
-    is_on_some_leg(circuit, beats, time, size)
   }
 }

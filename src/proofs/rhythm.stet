@@ -19,8 +19,6 @@ proof fn every_footfall_recovers(rhythm: Rhythm, footfall: Int, wait: Int) {
   size = rhythm.steps.size
   step = footfall.floor_mod(size)
   patterns = footfall.floor_div(size)
-  same_step(rhythm, step, patterns)
-  prove rhythm.falls_within(step + 1, wait)
   prove every next in step + 1..step + wait + 2 {
     if rhythm.is_footfall(next) { rhythm.falls_within(footfall + 1, wait) }
   } by {
@@ -49,7 +47,6 @@ proof fn every_wait_is_short(rhythm: Rhythm, from: Int, wait: Int) {
 
   if rhythm.steps.find_where(step => step is not none) is some(step) {
     patterns = min(from, 0) - 1
-    same_step(rhythm, step, patterns)
     wait_after_footfall(rhythm, step + patterns * rhythm.steps.size, from, wait)
   }
 }
