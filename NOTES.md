@@ -1,7 +1,7 @@
 # Notes
 
 ## Open questions
-- **What if the rhythms don't balance?** Every stomp throws a tile, and dirt is never made, so over a loop each worker has to catch as many tiles as he throws. One who outpaces his rivals can't. Such rhythms aren't refused: he sits out some of his footfalls.
+- **What if the rhythms don't balance?** Every stomp throws a tile, and dirt is never made, so over a loop each worker has to catch as many tiles as he throws. One who outpaces his rivals can't. Such rhythms aren't refused: he sits out some of his footfalls. As few are sat out in all as the turns allow, and nothing shares them fairly among the workers.
 - **Does every tile have to be home after one loop?** Only the marked wine stain does. Other tiles of one kind look alike, and may have traded places.
 
 ## Rules that always hold
@@ -15,9 +15,10 @@
 
 ## Other rules
 - A worker stomps on every footfall of his rhythm, except from his last stomp until he has lowered his splatted toga, and except for those that he sits out.
-- He sits a footfall out only when the routing can't get him a tile for it, or can't find a rival to take his. That's common with two workers, and rare with more unless their rhythms are lopsided. The marker in the floor keeps time regardless.
-- A tile flies at most three tubs, and the old stain at most two.
-- The old stain is the first tile to hit each spotless toga.
+- He sits a footfall out only when no way of throwing the tiles could add it without losing another stomp. That's common with two workers, and rare with more unless their rhythms are lopsided. The marker in the floor keeps time regardless.
+- A tile flies at most three tubs, and the old stain at most two. A flight takes at least two beats and one more for each tub, and at most 20.
+- A stomp other than a last one leaves behind a tile that landed at least a beat earlier.
+- The old stain is the first tile to hit each spotless toga, and has it to itself for two beats.
 - The turns go out along every other tub and back along the rest. If the loop is long enough, everyone has several, and the old stain comes home after each round.
 - A rhythm may be in either case, and needs at least one footfall. `L` is the worker's own left, which is the viewer's right.
 - Rhythms are refused if the beats until they line up are too many to count.
