@@ -181,7 +181,7 @@ def check_footfalls(picture):
                 if ankle_y > RIM - 5 and leg.at(beat - 0.3)[5] < RIM - 35:
                     rhythm = picture.rhythms[worker]
                     assert rhythm[beat % len(rhythm)] == foot, "a stomp is out of rhythm"
-                    assert (ankle_x > 0) == (foot == "L"), "a worker's left isn't the viewer's right"
+                    assert (ankle_x > 0) == (foot == "L"), "the feet are swapped"
                     assert picture.raised(worker, beat) < 1, "a stomp has no toga under it"
                     stomps[worker, beat] = (tub_x(worker) + ankle_x, ankle_y)
 
@@ -192,6 +192,7 @@ def check_footfalls(picture):
             assert math.dist((x, y), ankle) < 12, "a tile took off away from the foot"
             assert target != source, "a tile fell in its own tub"
             assert abs(target - source) <= REACH, "a tile flew too far"
+            assert 2 + abs(target - source) <= end - start <= LONGEST_FLIGHT
             for step in range(41):
                 x, y, _, _ = picture.pose(tile, start + (end - start) * step / 40)
                 is_at_partition = abs((x - MARGIN + BAY / 2) % BAY - BAY / 2) < 16
@@ -269,6 +270,10 @@ def check_clean_moments(picture):
                     flourished.add(worker)
     assert len(flourished) == len(picture.togas), "somebody had no clean moment"
 
+    for worker, _, start, _ in picture.all_throws():
+        is_last = picture.stains(start + 0.1)[worker] == 0
+        assert is_last or picture.stains(start - 0.9)[worker] >= 2, "a tile came too late"
+
 
 def check_old_stain(picture, rounds):
     tour = picture.throws(picture.old_stain)
@@ -284,7 +289,8 @@ def check_old_stain(picture, rounds):
     for _, worker, _, splat in tour:
         assert picture.raised(worker, splat) > 250, "the splat missed the flourish"
         assert picture.stains(splat - 0.1)[worker] == 0, "the toga wasn't spotless"
-        assert picture.stains(splat + 0.1)[worker] == 1, "the old stain wasn't the first to hit"
+        for beat in range(splat, splat + SPLAT_ALONE):
+            assert picture.stains(beat + 0.1)[worker] == 1, "the old stain wasn't alone"
         assert picture.is_seen(worker, splat + 1), "the judge didn't turn back"
 
 
