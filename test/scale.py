@@ -1,0 +1,34 @@
+#!/usr/bin/env python3
+"""Checks that the time $PROGRAM takes grows about as fast as the picture that it makes."""
+import os
+import resource
+import subprocess
+import sys
+
+# Each larger cast loops for about 16 times as long as the smaller one. So if the time grew with the
+# square of that, each byte would take 16 times as long to make.
+MOST_SLOWDOWN = 5
+
+
+def busy(beats):
+    return ("LR" * beats)[:beats]
+
+
+def seconds_per_byte(rhythms, runs):
+    """This is processor time, so that other work on the machine counts for little."""
+    command = [os.environ["PROGRAM"], *(word for rhythm in rhythms for word in ("-r", rhythm))]
+    before = resource.getrusage(resource.RUSAGE_CHILDREN)
+    size = sum(len(subprocess.run(command, check=True, capture_output=True).stdout) for _ in range(runs))
+    after = resource.getrusage(resource.RUSAGE_CHILDREN)
+    return (after.ru_utime + after.ru_stime - before.ru_utime - before.ru_stime) / size
+
+
+is_too_slow = False
+for name, smaller, larger in [
+    ("two that seldom line up", [busy(41), busy(43)], [busy(167), busy(169)]),
+]:
+    slowdown = seconds_per_byte(larger, runs=1) / seconds_per_byte(smaller, runs=8)
+    print(f"{name}: each byte takes {slowdown:.1f} times as long", flush=True)
+    is_too_slow |= slowdown > MOST_SLOWDOWN
+
+sys.exit(is_too_slow)
