@@ -14,6 +14,15 @@ def busy(beats):
     return ("LR" * beats)[:beats]
 
 
+def lazy(beats):
+    return "L".ljust(beats, ".")
+
+
+def shifts(beats):
+    """Each of two workers stomps while the other rests, so the tiles pile up."""
+    return [busy(beats) + "." * beats, "." * beats + busy(beats)]
+
+
 def seconds_per_byte(rhythms, runs):
     """This is processor time, so that other work on the machine counts for little."""
     command = [os.environ["PROGRAM"], *(word for rhythm in rhythms for word in ("-r", rhythm))]
@@ -26,6 +35,11 @@ def seconds_per_byte(rhythms, runs):
 is_too_slow = False
 for name, smaller, larger in [
     ("two that seldom line up", [busy(41), busy(43)], [busy(167), busy(169)]),
+    ("three that seldom line up", [busy(7), busy(9), busy(11)], [busy(21), busy(23), busy(25)]),
+    ("a lopsided four", [lazy(7), busy(2), lazy(13), busy(3)], [lazy(7), busy(2), lazy(13), busy(47)]),
+    ("one who waits for his rival", [busy(2), lazy(300)], [busy(2), lazy(5000)]),
+    ("two who wait for a third", [busy(2), busy(2), lazy(60)], [busy(2), busy(2), lazy(1000)]),
+    ("a deep pile", shifts(100), shifts(1600)),
 ]:
     slowdown = seconds_per_byte(larger, runs=1) / seconds_per_byte(smaller, runs=8)
     print(f"{name}: each byte takes {slowdown:.1f} times as long", flush=True)
