@@ -1,5 +1,6 @@
 // Solves the assignment problem: give each buyer a different item, at the least total cost. This is
 // the method of shortest augmenting paths, which suits buyers who each have only a few offers.
+import random
 
 pub data Offer { item: Size, cost: Int }
 
@@ -59,6 +60,14 @@ fn Market.serve(edit self, newcomer: Size) {
   }
 }
 
+// Neighbors want the same items. Served in order, they'd use up all that's free around them, and
+// each search would be longer than the last. The order makes no difference to the total cost.
+fn Market.serve_all(edit self, take buyers: List<Size>) {
+  var rng = random.new(0)
+  rng.shuffle(edit buyers)
+  for buyer in buyers { @serve(buyer) }
+}
+
 // Serves every buyer.
 pub fn Market.new(take offers: List<List<Offer>>) -> Market {
   size = offers.size
@@ -69,7 +78,7 @@ pub fn Market.new(take offers: List<List<Offer>>) -> Market {
     surcharges: List.filled(size, 0),
   }
 
-  for buyer in 0..size { market.serve(buyer) }
+  market.serve_all(List.filled_by(size, buyer => buyer))
   market
 }
 
@@ -81,15 +90,20 @@ pub fn Market.items(self) -> List<Size> {
 // Returns how much the other buyers would lose by giving this item up.
 pub fn Market.surcharge(self, item: Size) -> Int { @surcharges[item] }
 
-// Makes one more offer, if it would save the buyer more than `margin`, and swaps items to suit.
-// Returns whether it did. Once no offer is accepted at a margin of 0, none could lower the total.
-pub fn Market.tempt(edit self, buyer: Size, offer: Offer, margin: Int) -> Bool {
-  held = @held_by(buyer)
-  if @price(held) - @price(offer) <= margin { return false }
+// Whether this offer would save the buyer more than `margin`. Once none would at a margin of 0,
+// none could lower the total.
+pub fn Market.would_tempt(self, buyer: Size, offer: Offer, margin: Int) -> Bool {
+  @price(@held_by(buyer)) - @price(offer) > margin
+}
 
-  @offers[buyer].push(offer)
-  @owners[held.item] = none
-  @bought[buyer] = none
-  @serve(buyer)
-  true
+// Makes more offers to these buyers, and swaps items to suit. They all give up their items before
+// any is served again, since with only one item free, a search may have to cross the whole market.
+pub fn Market.add_offers(edit self, late: Map<Size, List<Offer>>) {
+  for buyer, offers in late {
+    @offers[buyer].extend(offers)
+    @owners[@held_by(buyer).item] = none
+    @bought[buyer] = none
+  }
+
+  @serve_all(late.keys())
 }

@@ -51,14 +51,14 @@ test "nor is one if the offers come late" (costs: [[u8?; 5]; 5]) {
   offers = offers_at(costs)
   var market = Market(List.filled_by(5, buyer => offers[buyer].filter(each => each.item == buyer)))
   loop {
-    var accepted = 0
+    var late = Map<Size, List<Offer>>()
     for buyer, row in offers {
-      for offer in row {
-        if market.tempt(buyer, offer, margin: 0) { accepted += 1 }
-      }
+      tempting = row.filter(offer => market.would_tempt(buyer, offer, margin: 0))
+      if not tempting.is_empty() { late[buyer] = tempting }
     }
 
-    if accepted == 0 { break }
+    if late.is_empty() { break }
+    market.add_offers(late)
   }
 
   expect_cheapest(offers, market.items())
@@ -66,8 +66,11 @@ test "nor is one if the offers come late" (costs: [[u8?; 5]; 5]) {
 
 test "a late offer has to beat the margin" {
   var market = Market([[Offer { item: 0, cost: 9 }], [Offer { item: 1, cost: 9 }]])
-  expect not market.tempt(0, Offer { item: 1, cost: 4 }, margin: 5)
-  expect market.tempt(0, Offer { item: 1, cost: 4 }, margin: 4)
-  expect market.tempt(1, Offer { item: 0, cost: 4 }, margin: 4)
+  expect not market.would_tempt(0, Offer { item: 1, cost: 4 }, margin: 5)
+  expect market.would_tempt(0, Offer { item: 1, cost: 4 }, margin: 4)
+  market.add_offers(Map.of_pairs([(0, [Offer { item: 1, cost: 4 }])]))
+  expect market.items() == [0, 1]
+  expect market.would_tempt(1, Offer { item: 0, cost: 4 }, margin: 4)
+  market.add_offers(Map.of_pairs([(1, [Offer { item: 0, cost: 4 }])]))
   expect market.items() == [1, 0]
 }

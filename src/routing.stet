@@ -50,11 +50,15 @@ data Stomp {
 }
 
 // Every footfall on which a worker has his toga in his tub.
-type Stomps { all: List<Stomp>, by_place: Map<(Int, Int), Size> }
+type Stomps {
+  all: List<Stomp>,
+  by_place: Map<(Int, Int), Size>,
+  beats: List<List<Int>>,  // by worker, and in order
+}
 
 fn Stomps.of(programme: Programme, edit rng: random.Rng) -> Stomps {
   turns = programme.turns
-  var stomps = Stomps { all: [], by_place: Map() }
+  var stomps = Stomps { all: [], by_place: Map(), beats: List.filled(programme.rhythms.size, []) }
   for index, turn in turns {
     own_next = turns[(index + programme.rhythms.size) % turns.size]
     toss = turns[(index + 1) % turns.size].toss
@@ -63,6 +67,7 @@ fn Stomps.of(programme: Programme, edit rng: random.Rng) -> Stomps {
       if not programme.rhythms[turn.worker].falls_on(time) { continue }
       beat = programme.wrap(time)
       stomps.by_place[(turn.worker, beat)] = stomps.all.size
+      stomps.beats[turn.worker].push(beat)
       stomps.all.push(Stomp {
         worker: turn.worker,
         beat,
@@ -73,6 +78,7 @@ fn Stomps.of(programme: Programme, edit rng: random.Rng) -> Stomps {
     }
   }
 
+  for edit beats in stomps.beats { beats.sort() }
   stomps
 }
 
@@ -135,8 +141,13 @@ fn Stomps.sources(self, programme: Programme, index: Size, edit rng: random.Rng)
   var offers = List<Offer>()
   if to.role is :plain { offers.push(Offer { item: index, cost: sitting_out_cost }) }
   for rival in rivals_in_reach(programme, to.worker) {
+    // This goes back from stomp to stomp, since the rests between them may be very long.
+    beats = @beats[rival]
+    earlier = beats.partition_point(beat => beat < to.beat)
     var found = 0
-    for lag in 1..min(to.since_splat + longest_flight, programme.beats) {
+    for back in 1..=beats.size {
+      lag = programme.wrap(to.beat - beats[(earlier - back).floor_mod(beats.size)])
+      if lag >= to.since_splat + longest_flight { break }
       offer = @offer(programme, to, rival, lag) else continue
       offers.push(Offer { ..offer, cost: offer.cost + rng.below(12) })
       found += 1
@@ -147,15 +158,28 @@ fn Stomps.sources(self, programme: Programme, index: Size, edit rng: random.Rng)
   offers
 }
 
-// Offers each stomp the least wanted of all the earlier ones that could supply it, in case that
-// saves somebody from sitting out. Returns whether any took it. Offering every source from the
-// start would do the same, but is ten times slower for 40 workers.
-fn Stomps.offer_earlier_sources(self, programme: Programme, edit market: Market) -> Bool {
+// A stomp whose tile might be had, and how much others want it.
+data Spare { item: Size, surcharge: Int }
+
+fn is_less_wanted(a: Spare, b: Spare) -> Bool { a.surcharge < b.surcharge }
+
+// Finds each stomp the least wanted of all the earlier ones that could supply it, if that might
+// save somebody from sitting out. Offering every source from the start would do the same, but is
+// ten times slower for 40 workers.
+//
+// A stomp is found no more than its quota, and leaves the rest for the others in its spell. Each
+// find raises the quota, so that one who has thousands to try needs only a few calls.
+fn Stomps.earlier_sources(
+  self,
+  programme: Programme,
+  market: Market,
+  edit quotas: List<Int>,
+) -> Map<Size, List<Offer>> {
   // What can supply one stomp can supply the rest of its spell, so each beat is only searched once.
-  var spare: Size? = none, searched_to = -longest_flight, is_taken = false
+  var spares = Heap<Spare>(), searched_to = -longest_flight, late = Map<Size, List<Offer>>()
   for index, to in @all {
     if to.role is :last(_) {
-      spare = none
+      spares = Heap<Spare>()
       searched_to = -longest_flight
       continue
     }
@@ -164,18 +188,24 @@ fn Stomps.offer_earlier_sources(self, programme: Programme, edit market: Market)
       least = shortest_lag(rival, to.worker)
       for lag in reverse least..least + to.since_splat - searched_to {
         Offer { item, .. } = @offer(programme, to, rival, lag) else continue
-        if market.surcharge(item) <= market.surcharge(spare else item) { spare = item }
+        spares.push(Spare { item, surcharge: market.surcharge(item) }, is_less_wanted)
       }
     }
 
     searched_to = to.since_splat
-    from = @all[spare else continue]
-    offer = @offer(programme, to, from.worker, lag_between(programme, from, to))
-      else panic("an earlier source is still in time")
-    if market.tempt(index, offer, margin: sitting_out_cost / 2) { is_taken = true }
+    quota = quotas[index]
+    for _ in 0..quota {
+      from = @all[spares.peek()?.item else break]
+      offer = @offer(programme, to, from.worker, lag_between(programme, from, to))
+        else panic("an earlier source is still in time")
+      if not market.would_tempt(index, offer, margin: sitting_out_cost / 2) { break }
+      spares.pop(is_less_wanted)
+      late.get_or_insert(index, []).push(offer)
+      quotas[index] += 1
+    }
   }
 
-  is_taken
+  late
 }
 
 fn is_anyone_sitting_out(sources: [Size]) -> Bool {
@@ -191,9 +221,11 @@ fn is_anyone_sitting_out(sources: [Size]) -> Bool {
 pub fn route(programme: Programme, edit rng: random.Rng) -> Throws {
   stomps = Stomps.of(programme, edit rng)
   offers = List.filled_by(stomps.all.size, index => stomps.sources(programme, index, edit rng))
-  var market = Market(offers)
+  var market = Market(offers), quotas = List.filled(stomps.all.size, 1)
   while is_anyone_sitting_out(market.items()) {
-    if not stomps.offer_earlier_sources(programme, edit market) { break }
+    late = stomps.earlier_sources(programme, market, edit quotas)
+    if late.is_empty() { break }
+    market.add_offers(late)
   }
 
   var throws = Throws { old_stain: [], others: [] }
