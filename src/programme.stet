@@ -154,21 +154,27 @@ fn share_start(index: Int, count: Int, beats: Int) -> Int {
   lead_in + index * (beats / count) + index * (beats % count) / count
 }
 
+// The judge looks away before the toga is clean. It's hit before it's lowered, which takes a beat,
+// and it's back in the tub before the worker resumes.
+spec fn is_in_order(turn: Turn) -> Bool {
+  turn.looks_away() < turn.clean < turn.toss < turn.splat() < turn.lowers() < turn.resumes() - 1
+}
+
 // The judge has at least this long to walk from one turn to the next.
-spec fn has_time_between(earlier: Turn, later_clean: Int) -> Bool {
-  earlier.toss + old_stain_flight + resume_after + 8 <= later_clean - glance
+spec fn has_time_between(earlier: Turn, later_looks_away: Int) -> Bool {
+  earlier.resumes() + 8 <= later_looks_away
 }
 
 // Every turn is inside the loop, and is well over before any later one begins, even the next
 // loop's. So the judge is never wanted in two places.
 spec fn are_one_at_a_time(turns: [Turn], beats: Int) -> Bool {
   (every turn in turns {
-    glance < turn.clean < turn.toss < beats - old_stain_flight - resume_after
+    is_in_order(turn) and 0 < turn.looks_away() and turn.resumes() < beats
   })
     and every later in 0..turns.size, earlier in 0..later {
-      has_time_between(turns[earlier], turns[later].clean)
+      has_time_between(turns[earlier], turns[later].looks_away())
     }
-    and every last in turns, first in turns { has_time_between(last, first.clean + beats) }
+    and every last in turns, first in turns { has_time_between(last, first.looks_away() + beats) }
 }
 
 // Each turn's rival had the turn before it, one or two tubs away.
@@ -208,7 +214,7 @@ fn spread_turns(rhythms: [Rhythm], order: [Int], count: Int, beats: Int) -> List
     }
 
     prove every later in 0..count, earlier in 0..later {
-      has_time_between(result[earlier], result[later].clean)
+      has_time_between(result[earlier], result[later].looks_away())
     } by {
       shares_are_wide(earlier, later, count, beats, share)
     }
