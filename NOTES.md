@@ -3,6 +3,8 @@
 ## Open questions
 - **What if the rhythms don't balance?** Every stomp throws a tile, and dirt is never made, so over a loop each worker has to catch as many tiles as he throws. One who outpaces his rivals can't. Such rhythms aren't refused: he sits out some of his footfalls. As few are sat out in all as the turns allow, and nothing shares them fairly among the workers.
 - **Does every tile have to be home after one loop?** Only the marked wine stain does. Other tiles of one kind look alike, and may have traded places.
+- **May a flying tile cross in front of a spotless toga?** It does today, in most pictures, and can look like a stain while it's there. A three-tub throw crosses it briefly, and the worker's own last tile can rise with his toga for over a beat (`-n 4 -s 234`, 9 seconds in). Such tiles could pass behind the toga instead, but would then be out of sight for that time.
+- **Should a picture be refused for being too large?** The spec gives no limit, so there's none. Five rhythms of 101, 103, 107, 109 and 113 beats fill 24 GB of memory in 18 seconds, and the system then kills the program with no message. A limit on the workers times the loop's length would refuse that at once, but somebody has to choose it.
 
 ## Rules that always hold
 1. Dirt is never made or destroyed. Each tile is always in one toga or in the air.

@@ -99,7 +99,8 @@ fn passes_a_flourish(programme: Programme, throw: Throw) -> Bool {
 
 // Returns how far an arc bulges above the straight line from the foot to where the tile lands. A
 // longer flight goes higher, but stays below the border. A tile that crossed in front of a spotless
-// toga would look like a stain, so it goes as high as it can.
+// toga would look like a stain, so it goes as high as it can. That isn't always high enough (see
+// NOTES.md).
 fn bulge(programme: Programme, throw: Throw, landing_y: Int) -> Int {
   shortfall = if passes_a_flourish(programme, throw) {
     0.0
