@@ -18,6 +18,7 @@ proof fn unbroken_is_in_one_place(circuit: Circuit, beats: Int) {
   prove every later in 0..size, earlier in 0..later {
     rules.takeoff(circuit, earlier + 1, beats) <= rules.takeoff(circuit, later, beats)
   } by {
+    // A leg ends as the next begins, and every later one begins after that.
     if earlier + 1 < later { takeoffs_rise(circuit, beats, earlier + 1, later) }
   }
 }
