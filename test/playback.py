@@ -9,6 +9,7 @@ import collections
 import functools
 import math
 import os
+import re
 import subprocess
 import xml.etree.ElementTree as ET
 
@@ -18,6 +19,13 @@ GOLD = "#f2b632"
 REACH = 3  # tubs
 LONGEST_FLIGHT, SPLAT_ALONE, RESUME_AFTER = 20, 2, 7  # beats
 SVG = "{http://www.w3.org/2000/svg}"
+
+# A point is a complex number.
+TRANSFORMS = {
+    "translate": lambda point, x, y: point + complex(x, y),
+    "rotate": lambda point, degrees: point * 1j ** (degrees / 90),
+    "scale": lambda point, factor: point * factor,
+}
 
 Throw = collections.namedtuple("Throw", "source target start end")
 
@@ -69,6 +77,7 @@ class Picture:
         command = [os.environ["PROGRAM"], *arguments.split()]
         root = ET.fromstring(subprocess.run(command, check=True, capture_output=True).stdout)
         self.parents = {child: parent for parent in root.iter() for child in parent}
+        self.depth = {element: index for index, element in enumerate(root.iter())}  # from the back
         self.animations = {
             self.parents[element]: Animation(element)
             for element in root.iter()
@@ -80,6 +89,7 @@ class Picture:
         self.tiles = marked(root, "tile")
         [self.old_stain] = [tile for tile in self.tiles if tile.get("class") == "tile wine old"]
         self.togas = marked(root, "toga")
+        self.cloths = [line for line in root.iter(SVG + "polyline") if self.parents[line].get("fill") == "#fff"]
         [self.home] = [
             worker
             for worker, bay in enumerate(marked(root, "bay"))
@@ -109,6 +119,41 @@ class Picture:
         spin, arc, path = self.around(tile)  # Nothing else moves or fades it.
         (x, y), (_, lift) = path.at(beat), arc.at(beat)
         return x, y + lift, spin.at(beat)[0], -lift
+
+    def outline(self, shape, beat):
+        """Returns where a shape's corners are in the picture, or a path's control points."""
+        if shape.tag == SVG + "rect":
+            x, y, side = (float(shape.get(name)) for name in ("x", "y", "width"))
+            flat = [x, y, x + side, y, x + side, y + side, x, y + side]
+        elif shape.tag == SVG + "polyline":
+            flat = self.animations[shape].at(beat)
+        else:
+            flat = numbers(re.sub("[MQZ]", " ", shape.get("d")))
+
+        points = [complex(x, y) for x, y in zip(flat[::2], flat[1::2])]
+        while (shape := self.parents.get(shape)) is not None:
+            if shape.get("transform"):
+                kind, written = shape.get("transform").rstrip(")").split("(")
+                value = self.animations[shape].at(beat) if shape in self.animations else numbers(written)
+                points = [TRANSFORMS[kind](point, *value) for point in points]
+        return points
+
+    def opacity(self, shape, beat):
+        return math.prod(each.at(beat)[0] for each in self.around(shape) if each.attribute == "opacity")
+
+    def seen_against(self, worker, beat):
+        """Returns the tiles of which a corner shows against this worker's toga."""
+        toga = self.outline(self.togas[worker][0], beat)
+        seen = []
+        for tile in self.tiles:
+            if abs(self.pose(tile, beat)[0] - tub_x(worker)) > BAY / 2:
+                continue
+            corners = [corner for corner in self.outline(tile[0], beat) if is_inside(corner, toga)]
+            for cloth in self.cloths:
+                if corners and self.depth[cloth] > self.depth[tile] and self.opacity(cloth, beat) > 0.99:
+                    corners = [each for each in corners if not is_inside(each, self.outline(cloth, beat))]
+            seen += [tile] if corners else []
+        return seen
 
     def raised(self, worker, beat):
         return -self.around(self.togas[worker])[0].at(beat)[1]
@@ -156,6 +201,14 @@ class Picture:
 
 def marked(element, name):
     return [inner for inner in element.iter() if name in inner.get("class", "").split()]
+
+
+def is_inside(point, polygon):
+    crossings = 0
+    for a, b in zip(polygon, polygon[1:] + polygon[:1]):
+        if (a.imag > point.imag) != (b.imag > point.imag):
+            crossings += point.real < a.real + (b - a).real * (point - a).imag / (b - a).imag
+    return crossings % 2 == 1
 
 
 def tub_x(worker):
@@ -332,6 +385,16 @@ def check_still_pose(picture):
         for still, moving in zip(numbers(written), animation.at(0), strict=True):
             assert abs(still - moving) < unit, "the still pose isn't the first frame"
 
+
+def check_own_last_tile():
+    """Nine seconds in, the tile of PRIMUS's last stomp is rising with his spotless toga."""
+    picture, beat = Picture("-n 4 -s 234"), 9 / BEAT
+    [primus] = [worker for worker in range(4) if picture.raised(worker, beat) > 1]
+    assert picture.stains(beat)[primus] == 0
+    assert not picture.seen_against(primus, beat), "PRIMUS's spotless toga looks stained"
+
+
+check_own_last_tile()
 
 # Each command line is followed by how many turns it gives each worker.
 for arguments, rounds in [
