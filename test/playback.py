@@ -100,6 +100,14 @@ class Picture:
             for bay in marked(root, "bay")
         ]
         judge = marked(root, "judge")[0]
+        self.props = [  # all that's painted over the tiles, apart from sparks, the judge and each other
+            shape
+            for shape in root.iter()
+            if self.depth[self.tiles[0]] < self.depth[shape] < self.depth[judge]
+            and shape.tag not in (SVG + "g", SVG + "animate", SVG + "animateTransform")
+            and self.parents[shape] not in self.tiles
+            and (shape.tag, shape.get("fill")) != (SVG + "circle", GOLD)
+        ]
         self.judge_place, self.judge_facing = self.within(judge)[:2]
         self.beats = round(self.judge_place.period / BEAT)
 
@@ -328,6 +336,37 @@ def check_clean_moments(picture):
         assert is_last or picture.stains(start - 0.9)[worker] >= 2, "a tile came too late"
 
 
+def check_spotless_togas(picture):
+    """From when a spotless toga leaves its tub until its splat, only the old stain shows on it."""
+    for _, worker, toss, splat in picture.throws(picture.old_stain):
+        for tick in range(10 * picture.last_stomp(worker, splat), 10 * splat):
+            beat = tick / 10 + 0.01
+            if picture.raised(worker, beat) > 0:
+                allowed = [[], [picture.old_stain]] if beat > toss else [[]]
+                assert picture.seen_against(worker, beat) in allowed, "a spotless toga looks stained"
+        assert picture.old_stain in picture.seen_against(worker, splat - 0.01), "the splat is hidden"
+
+
+def check_nothing_else_hides(picture):
+    """Whatever can hide a tile keeps within a spotless toga, and is behind the old stain."""
+    assert all(picture.depth[shape] < picture.depth[picture.old_stain] for shape in picture.props)
+
+    spotless = {
+        beat: worker
+        for _, worker, _, splat in picture.throws(picture.old_stain)
+        for beat in range(picture.last_stomp(worker, splat), splat)
+    }
+    for quarter in range(4 * picture.beats):
+        beat = quarter / 4 + 0.11
+        for shape in picture.props:
+            if picture.opacity(shape, beat) > 0:
+                assert int(beat) in spotless, "tiles are hidden while no toga is spotless"
+                toga = picture.outline(picture.togas[spotless[int(beat)]][0], beat)
+                outline = picture.outline(shape, beat)
+                is_within = outline == toga or all(is_inside(point, toga) for point in outline)
+                assert is_within, "tiles are hidden beside the cloth"
+
+
 def check_old_stain(picture, rounds):
     tour = picture.throws(picture.old_stain)
     home = picture.home
@@ -416,7 +455,17 @@ for arguments, rounds in [
     check_footfalls(picture)
     check_nobody_idles(picture)
     check_clean_moments(picture)
+    check_spotless_togas(picture)
+    check_nothing_else_hides(picture)
     check_old_stain(picture, rounds)
     check_judge(picture)
     check_join(picture)
     check_still_pose(picture)
+
+# Which tiles cross a toga, and how it's waved, change with the seed.
+for seed in range(10, 30):
+    arguments = f"--seed {seed} --rivals {2 + seed % 5}"
+    print("watching the togas of", arguments, flush=True)
+    picture = Picture(arguments)
+    check_spotless_togas(picture)
+    check_nothing_else_hides(picture)
