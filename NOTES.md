@@ -2,8 +2,7 @@
 
 ## Open questions
 - **What if the rhythms don't balance?** Every stomp throws a tile, and dirt is never made, so over a loop each worker has to catch as many tiles as he throws. One who outpaces his rivals can't. Such rhythms aren't refused: he sits out some of his footfalls. As few are sat out in all as the turns allow, and nothing shares them fairly among the workers.
-- **Does every tile have to be home after one loop?** Only the marked wine stain does. Other tiles of one kind look alike, and may have traded places.
-- **May a flying tile cross in front of a spotless toga?** It does today, in most pictures, and can look like a stain while it's there. A three-tub throw crosses it briefly, and the worker's own last tile can rise with his toga for over a beat (`-n 4 -s 234`, 9 seconds in). Such tiles could pass behind the toga instead, but would then be out of sight for that time.
+- **May the judge walk in front of the old stain?** It's never hidden by a toga or another tile. But when the judge walks past the tub that it lies in, his head covers it for about a quarter of a second (`-n 4 -s 234`, 13.5 seconds in). That's left as it is, since a stain drawn in front of him would seem to be stuck to his face.
 - **Should a picture be refused for being too large?** The spec gives no limit, so there's none. Five rhythms of 101, 103, 107, 109 and 113 beats fill 24 GB of memory in 18 seconds, and the system then kills the program with no message. A limit on the workers times the loop's length would refuse that at once, but somebody has to choose it.
 
 ## Rules that always hold
@@ -12,8 +11,9 @@
 3. Everyone gets a spotless toga, and flourishes it.
 4. The judge never sees a spotless toga. He has just turned to someone else, and it's stained again before he turns back.
 5. The loop has no visible join.
-6. One marked wine stain can be followed through every tub and home again.
+6. One marked wine stain can be followed through every tub and home again. Only it has to be home after one loop: other tiles of one kind may have traded places.
 7. The same options give the same picture.
+8. From when a spotless toga leaves its tub until its splat, the only tile ever seen against it is the old stain, coming in to splat it.
 
 ## Other rules
 - A worker stomps on every footfall of his rhythm, except from his last stomp until he has lowered his splatted toga, and except for those that he sits out.
@@ -21,6 +21,7 @@
 - A tile flies at most three tubs, and the old stain at most two. A flight takes at least two beats and one more for each tub, and at most 20.
 - A stomp other than a last one leaves behind a tile that landed at least a beat earlier.
 - The old stain is the first tile to hit each spotless toga, and has it to itself for two beats.
+- Any other tile clears a spotless toga or passes behind it. Apart from the judge and other tiles, only that cloth ever hides a tile, and it never hides the old stain. From the splat on, tiles are in front of it again.
 - The turns go out along every other tub and back along the rest. If the loop is long enough, everyone has several, and the old stain comes home after each round.
 - A rhythm may be in either case, and needs at least one footfall. `L` is the worker's own left, which is the viewer's right.
 - Rhythms are refused if the beats until they line up are too many to count.

@@ -20,7 +20,7 @@ pub fn draw(contest: Contest, edit rng: random.Rng) -> Html {
   characters = cast.deal(edit rng, rhythms.size)
   feet = figure.footwork(contest)
 
-  var bays = List<Html>()
+  var bays = List<Html>(), spotless_togas = List<Html>()
   for worker, character in characters {
     if worker > 0 { bays.push(scenery.partition(worker)) }
     bays.push("""
@@ -30,6 +30,9 @@ pub fn draw(contest: Contest, edit rng: random.Rng) -> Html {
       {figure.draw(contest.programme, worker, character, feet[worker])}
       {toga.draw(contest.programme, worker, character.gloat)}</g>
       """)
+
+    spotless = toga.draw_spotless(contest.programme, worker, character.gloat)
+    spotless_togas.push("<g transform='translate({layout.tub_x(worker)} 0)'>{spotless}</g>")
   }
 
   width = layout.width(rhythms.size)
@@ -41,7 +44,9 @@ pub fn draw(contest: Contest, edit rng: random.Rng) -> Html {
     {patterns}
     {scenery.room(rhythms.size)}
     {bays}
-    {stains.draw(contest)}
+    {stains.draw_others(contest)}
+    {spotless_togas}
+    {stains.draw_old_stain(contest)}
     {judge.draw(contest.programme)}
     </svg>
 

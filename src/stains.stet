@@ -1,5 +1,4 @@
-// The tiles of dirt. Each is one element that's never hidden, and that follows its circuit for
-// ever.
+// The tiles of dirt. Each is one element that never fades, and that follows its circuit for ever.
 import markup
 import ./circuits { Circuit, Dirt }
 import ./contest { Contest }
@@ -98,9 +97,8 @@ fn passes_a_flourish(programme: Programme, throw: Throw) -> Bool {
 }
 
 // Returns how far an arc bulges above the straight line from the foot to where the tile lands. A
-// longer flight goes higher, but stays below the border. A tile that crossed in front of a spotless
-// toga would look like a stain, so it goes as high as it can. That isn't always high enough (see
-// NOTES.md).
+// longer flight goes higher, but stays below the border. A tile is out of sight while it's behind a
+// spotless toga, so one that passes a flourish goes as high as it can.
 fn bulge(programme: Programme, throw: Throw, landing_y: Int) -> Int {
   shortfall = if passes_a_flourish(programme, throw) {
     0.0
@@ -180,7 +178,7 @@ fn tile(dirt: Dirt) -> Html {
 }
 
 // The old stain is larger, has a gold edge, and trails sparks.
-fn draw_old_stain(contest: Contest) -> Html {
+pub fn draw_old_stain(contest: Contest) -> Html {
   route = Route.of(contest.programme, contest.old_stain, _ => (0, 0))
   var sparks = List<Html>()
   for behind in reverse 1..=6 {
@@ -197,7 +195,7 @@ fn draw_old_stain(contest: Contest) -> Html {
   "{sparks}{route.carry(stain, lead: 0)}"
 }
 
-pub fn draw(contest: Contest) -> Html {
+pub fn draw_others(contest: Contest) -> Html {
   programme = contest.programme
   chosen = choose_spots(contest)
   var tiles = List<Html>()
@@ -211,5 +209,5 @@ pub fn draw(contest: Contest) -> Html {
     }
   }
 
-  "{tiles}{draw_old_stain(contest)}"
+  "{tiles}"
 }

@@ -75,25 +75,26 @@ fn rippling(programme: Programme, worker: Int, shape: fn(Int) -> List<Int>) -> T
   track
 }
 
-// Stars that twinkle in turn for as long as the toga is spotless and overhead.
-fn sparkles(programme: Programme, worker: Int) -> Html {
-  star: Html = "<path d='M0 -12Q2 -2 12 0Q2 2 0 12Q-2 2 -12 0Q-2 -2 0 -12Z'/>"
-  var stars = List<Html>()
-  for index, (x, y) in [(-92, 508), (58, 488), (95, 556), (-36, 486), (-94, 572), (20, 545)] {
-    var twinkle = Track(ticks(programme.beats), 0, [0])
-    for turn in programme.turns_of(worker) {
-      twinkle.hold(ticks(turn.clean + 1))
-      for beat in turn.clean + 2..turn.splat() {
-        twinkle.move(ticks(beat), [if (beat + index) % 2 == 0 { 130 } else { 30 }])
-      }
+const stars_beside: List<(Int, Int)> = [(-92, 508), (58, 488), (95, 556), (-36, 486), (-94, 572)]
+const star_on_cloth: (Int, Int) = (20, 545)
 
-      twinkle.move(ticks(turn.splat()), [0])
+// A star that twinkles for as long as the toga is spotless and overhead. Odd and even phases take
+// it in turns.
+fn sparkle(programme: Programme, worker: Int, place: (Int, Int), phase: Int) -> Html {
+  var twinkle = Track(ticks(programme.beats), 0, [0])
+  for turn in programme.turns_of(worker) {
+    twinkle.hold(ticks(turn.clean + 1))
+    for beat in turn.clean + 2..turn.splat() {
+      twinkle.move(ticks(beat), [if (beat + phase) % 2 == 0 { 130 } else { 30 }])
     }
 
-    stars.push("<g transform='translate({x} {y})'>{twinkle.transform(:scale, star)}</g>")
+    twinkle.move(ticks(turn.splat()), [0])
   }
 
-  "<g fill='{gold}' stroke='#fff'>{stars}</g>"
+  star: Html = "<path d='M0 -12Q2 -2 12 0Q2 2 0 12Q-2 2 -12 0Q-2 -2 0 -12Z'/>"
+  """
+    <g transform='translate({place.0} {place.1})' fill='{gold}' stroke='#fff'>{twinkle.transform(:scale, star)}</g>
+    """
 }
 
 fn splat() -> Html {
@@ -104,18 +105,36 @@ fn splat() -> Html {
     """
 }
 
+// The cloth, with its stripe and its folds.
+fn fabric(programme: Programme, worker: Int, class: Str) -> Html {
+  """
+    <g class='{class}' fill='#fff' stroke='{ink}' stroke-width='2'>{rippling(programme, worker, cloth).polyline()}</g>
+    <g fill='none' stroke='{purple}' stroke-width='5'>{rippling(programme, worker, stripe).polyline()}</g>
+    <path d='M-52 524Q-58 548 -54 572M-22 526Q-26 548 -22 570M22 526Q28 548 24 570M52 524Q58 548 54 572' fill='none' stroke='#e3e6ef' stroke-width='3'/>
+    """
+}
+
 // Draws around x = 0.
 pub fn draw(programme: Programme, worker: Int, gloat: Gloat) -> Html {
   period = ticks(programme.beats)
   turns = programme.turns_of(worker)
   splatted = turns.map(turn => (ticks(turn.splat()) + 1, ticks(turn.splat() + 3)))
+  stars = List.filled_by(stars_beside.size, at => sparkle(programme, worker, stars_beside[at], at))
   content: Html = """
-    <g class='toga' fill='#fff' stroke='{ink}' stroke-width='2'>{rippling(programme, worker, cloth).polyline()}</g>
-    <g fill='none' stroke='{purple}' stroke-width='5'>{rippling(programme, worker, stripe).polyline()}</g>
-    <path d='M-52 524Q-58 548 -54 572M-22 526Q-26 548 -22 570M22 526Q28 548 24 570M52 524Q58 548 54 572' fill='none' stroke='#e3e6ef' stroke-width='3'/>
-    {sparkles(programme, worker)}
+    {fabric(programme, worker, class: "toga")}{stars}
     {motion.shown_during(period, splatted, splat())}
     """
 
   carriage(programme, worker, gloat).transform(:translate, content)
+}
+
+// Draws the cloth again, to go in front of the tiles from when it leaves the tub until its splat.
+// It hides what's behind it, so nothing in it may reach beyond the cloth. Draws around x = 0.
+pub fn draw_spotless(programme: Programme, worker: Int, gloat: Gloat) -> Html {
+  turns = programme.turns_of(worker)
+  held_up = turns.map(turn => (ticks(turn.clean) + grab_ticks, ticks(turn.splat()) + 1))
+  star = sparkle(programme, worker, star_on_cloth, phase: 1)
+  content: Html = "{fabric(programme, worker, class: "spotless")}{star}"
+  shown = motion.shown_during(ticks(programme.beats), held_up, content)
+  carriage(programme, worker, gloat).transform(:translate, shown)
 }

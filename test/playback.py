@@ -34,6 +34,7 @@ def numbers(text):
     return [float(word) for word in text.split()]
 
 
+@functools.lru_cache(100_000)
 def eased(spline, fraction):
     x1, y1, x2, y2 = spline
     curve = lambda a, b, t: 3 * a * t * (1 - t) ** 2 + 3 * b * t * t * (1 - t) + t**3
@@ -51,7 +52,7 @@ class Animation:
         self.times = [float(time) for time in element.get("keyTimes").split(";")]
         self.values = [numbers(value) for value in element.get("values").split(";")]
         splines = element.get("keySplines")
-        self.splines = splines and [numbers(spline) for spline in splines.split(";")]
+        self.splines = splines and [tuple(numbers(spline)) for spline in splines.split(";")]
         self.attribute, self.kind = element.get("attributeName"), element.get("type")
 
         # A browser ignores an animation that's malformed, and one that doesn't close would jump.
@@ -66,9 +67,11 @@ class Animation:
         time = (beat * BEAT - self.begin) % self.period / self.period
         index = min(bisect.bisect_right(self.times, time), len(self.times) - 1) - 1
         before, after = self.values[index : index + 2]
+        if before == after:
+            return before
         fraction = (time - self.times[index]) / (self.times[index + 1] - self.times[index])
-        if self.splines and before != after:
-            fraction = eased(self.splines[index], fraction)
+        if self.splines:
+            fraction = eased(self.splines[index], round(fraction, 6))
         return [a + (b - a) * fraction for a, b in zip(before, after)]
 
 
@@ -114,6 +117,7 @@ class Picture:
     def within(self, element):
         return [self.animations[inner] for inner in element.iter() if inner in self.animations]
 
+    @functools.cache
     def around(self, element):
         """Returns the animations that carry an element, from the inside out."""
         found = []
