@@ -1,5 +1,5 @@
 // These tests run the real main on a simulated machine.
-import server/scenarios { CommandResult, read_file, run_command }
+import server/scenarios { CommandResult, read_file, run_command, write_file }
 
 fn with_tool(scene: fn()) { scenarios.run(main, autostart: false, scene) }
 
@@ -57,5 +57,28 @@ test "a file that can't be saved is reported" with scenarios {
   with_tool(() => {
     result = run_command("-o missing/a.svg")
     expect result.exit_code == 1 and result.stderr.contains("no such file or folder")
+  })
+}
+
+const too_large = "too large: workers times beats in the loop may be at most 100000"
+
+fn rhythm_options(patterns: [Text]) -> Text { patterns.map(pattern => "-r {pattern}").join(" ") }
+
+test "a huge picture is refused" with scenarios {
+  with_tool(() => {
+    expect refusal("-n 58") == too_large
+    expect refusal("-n 1000000000000") == too_large
+    expect refusal(rhythm_options(List.filled(51, "L......."))) == too_large
+
+    sizes = [101, 103, 107, 109, 113]
+    expect refusal(rhythm_options(sizes.map(size => "LR".repeat(size / 2) + "L"))) == too_large
+  })
+}
+
+test "a refusal leaves the file as it was" with scenarios {
+  with_tool(() => {
+    expect refusal("-n 58 -o a.svg") == too_large and read_file("a.svg") is none
+    write_file("a.svg", "kept")
+    expect refusal("-n 58 -o a.svg") == too_large and read_file("a.svg") == "kept"
   })
 }
