@@ -30,6 +30,10 @@ pub type Foul =
 pub fn stage(take rhythms: List<Rhythm>, edit rng: random.Rng) -> Contest {
   claim if succeeds { result.programme.rhythms == old rhythms }
   claim if succeeds {
+    programme.is_within_limit(result.programme.rhythms.size, result.programme.beats)
+  }
+
+  claim if succeeds {
     result.programme.has_one_turn_at_a_time() and result.programme.passes_the_stain_on()
   }
 

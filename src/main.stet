@@ -24,6 +24,11 @@ Options is cli.Cli {
 
 // The given rhythms go to the workers on the left, and the seed deals the rest.
 fn choose_rhythms(options: Options, edit rng: random.Rng) -> List<Rhythm> {
+  // A huge crowd is refused before it's dealt. Its loop would have a beat for each worker at least.
+  claim before rhythm.deal(_, count) {
+    count <= 0 or programme.is_within_limit(count, beats: count)
+  }
+
   given = options.rhythms.map(pattern => rhythm.parse(pattern))
   usual = if given.is_empty() { 3 + rng.below(3) } else { max(given.size, 2) }
   given + rhythm.deal(edit rng, (options.rivals else usual) - given.size)

@@ -5,6 +5,7 @@ import ./cast
 import ./contest { Contest }
 import ./judge
 import ./layout
+import ./programme { is_within_limit }
 import ./rules
 import ./scenery
 import ./score
@@ -14,6 +15,7 @@ import ./worker as figure
 
 pub fn draw(contest: Contest, edit rng: random.Rng) -> Html {
   proved require rules.are_kept(contest) and contest.programme.has_one_turn_at_a_time()
+  proved require is_within_limit(contest.programme.rhythms.size, contest.programme.beats)
 
   rhythms = contest.programme.rhythms
   patterns = scenery.patterns(edit rng)

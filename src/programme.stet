@@ -242,10 +242,29 @@ pub spec fn Programme.has_one_turn_at_a_time(self) -> Bool { are_one_at_a_time(@
 
 pub spec fn Programme.passes_the_stain_on(self) -> Bool { pass_the_stain_on(@turns) }
 
+// The owner's limit, which the claims state apart from the code that enforces it.
+pub spec fn is_within_limit(workers: Int, beats: Int) -> Bool { workers * beats <= 100_000 }
+
+// Whether a loop of this length would do, for workers who wait this long for a footfall.
+spec fn would_do(rhythms: [Rhythm], beats: Int, rest: Int) -> Bool {
+  all_fit(rhythms, beats)
+    and all_rest_at_most(rhythms, rest)
+    and rhythms.size * (turn_beats + 2 * rest) <= beats
+}
+
 // `opening` is the place in the running order that goes first.
 pub fn plan(take rhythms: List<Rhythm>, opening: Int) -> Programme {
   require rhythms.size >= 2, 0 <= opening < rhythms.size
   claim if succeeds { result.rhythms == old rhythms }
+  claim if succeeds { is_within_limit(result.rhythms.size, result.beats) }
+
+  // A cast is only refused if no loop within the limit would do.
+  claim every beats: Int, rest: Int {
+    if would_do(old rhythms, beats, rest) and is_within_limit((old rhythms).size, beats) {
+      succeeds
+    }
+  }
+
   claim if succeeds { result.has_no_join() and result.has_one_turn_at_a_time() }
   claim if succeeds { result.passes_the_stain_on() }
   claim if succeeds {

@@ -5,7 +5,7 @@
 // loop. A stomp that's assigned to itself neither needs a tile nor supplies one, and is sat out.
 import random
 import ./assignment { Market, Offer }
-import ./programme { Programme, old_stain_flight }
+import ./programme { Programme, is_within_limit, old_stain_flight }
 
 // How many tubs away a tile can be thrown.
 pub const reach = 3
@@ -219,6 +219,8 @@ fn is_anyone_sitting_out(sources: [Size]) -> Bool {
 // There's always a way: if every plain stomp is sat out, then each worker's last stomp supplies
 // the toss that follows it, and the programme has left time for that.
 pub fn route(programme: Programme, edit rng: random.Rng) -> Throws {
+  proved require is_within_limit(programme.rhythms.size, programme.beats)
+
   stomps = Stomps.of(programme, edit rng)
   offers = List.filled_by(stomps.all.size, index => stomps.sources(programme, index, edit rng))
   var market = Market(offers), quotas = List.filled(stomps.all.size, 1)
