@@ -3,7 +3,6 @@
 ## Open questions
 - **What if the rhythms don't balance?** Every stomp throws a tile, and dirt is never made, so over a loop each worker has to catch as many tiles as he throws. One who outpaces his rivals can't. Such rhythms aren't refused: he sits out some of his footfalls. As few are sat out in all as the turns allow, and nothing shares them fairly among the workers.
 - **May the judge walk in front of the old stain?** It's never hidden by a toga or another tile. But when the judge walks past the tub that it lies in, his head covers it for about a quarter of a second (`-n 4 -s 234`, 13.5 seconds in). That's left as it is, since a stain drawn in front of him would seem to be stuck to his face.
-- **Should a picture be refused for being too large?** The spec gives no limit, so there's none. Five rhythms of 101, 103, 107, 109 and 113 beats fill 24 GB of memory in 18 seconds, and the system then kills the program with no message. A limit on the workers times the loop's length would refuse that at once, but somebody has to choose it.
 
 ## Rules that always hold
 1. Dirt is never made or destroyed. Each tile is always in one toga or in the air.
@@ -14,6 +13,7 @@
 6. One marked wine stain can be followed through every tub and home again. Only it has to be home after one loop: other tiles of one kind may have traded places.
 7. The same options give the same picture.
 8. From when a spotless toga leaves its tub until its splat, the only tile ever seen against it is the old stain, coming in to splat it.
+9. A picture whose workers times the beats in its loop is over 100,000 is refused at once and in little memory, however large the numbers. Nothing within that is refused for its size.
 
 ## Other rules
 - A worker stomps on every footfall of his rhythm, except from his last stomp until he has lowered his splatted toga, and except for those that he sits out.
@@ -24,6 +24,5 @@
 - Any other tile clears a spotless toga or passes behind it. Apart from the judge and other tiles, only that cloth ever hides a tile, and it never hides the old stain. From the splat on, tiles are in front of it again.
 - The turns go out along every other tub and back along the rest. If the loop is long enough, everyone has several, and the old stain comes home after each round.
 - A rhythm may be in either case, and needs at least one footfall. `L` is the worker's own left, which is the viewer's right.
-- Rhythms are refused if the beats until they line up are too many to count.
 - With more than 14 workers, the names repeat.
 - A viewer that doesn't animate shows the first frame.

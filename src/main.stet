@@ -4,7 +4,7 @@ import markup
 import random
 import ./contest
 import ./picture
-import ./programme { LoopTooLong }
+import ./programme { TooLarge, size_limit }
 import ./rhythm { Rhythm, RhythmError }
 
 // Makes a looping SVG of rival Roman laundry workers, who stomp their stains into each other's
@@ -14,12 +14,37 @@ data Options {
   rhythms: List<Text>,  // the next worker's rhythm, such as L.R. (left, rest, right, rest)
   seed: Int = 1,        // decides all that you don't
   out: cli.File?,       // where to save the SVG, which is otherwise printed
-} where rhythms.size <= (rivals else rhythms.size), "there are more rhythms than rivals"
+} where rhythms.size <= (rivals?.count else rhythms.size), "there are more rhythms than rivals"
 
-type Rivals = Int where it >= 2, "a contest needs at least 2"
+type Rivals = Headcount where it.count >= 2, "a contest needs at least 2"
+
+// A number with too many digits for an Int is read as the nearest Int, so that it's refused for the
+// same reason as that would be.
+type Headcount { count: Int }
+
+Headcount is Shown {
+  fn text(self) -> Text { "{@count}" }
+}
+
+Headcount is FromText {
+  is_number = true
+  misfit = "has to be an integer"
+
+  fn read(text: Str) -> Headcount? {
+    count = text.parse_int() catch e {
+      if e is :malformed { return none }
+      if text.starts_with("-") { Int.min_value() } else { Int.max_value() }
+    }
+
+    Headcount { count }
+  }
+}
 
 Options is cli.Cli {
-  rivals as "-n --rivals", rhythms as "-r --rhythm PATTERN", seed as "-s --seed", out as "-o --out"
+  rivals as "-n --rivals N",
+  rhythms as "-r --rhythm PATTERN",
+  seed as "-s --seed",
+  out as "-o --out"
 }
 
 // The given rhythms go to the workers on the left, and the seed deals the rest.
@@ -31,7 +56,9 @@ fn choose_rhythms(options: Options, edit rng: random.Rng) -> List<Rhythm> {
 
   given = options.rhythms.map(pattern => rhythm.parse(pattern))
   usual = if given.is_empty() { 3 + rng.below(3) } else { max(given.size, 2) }
-  given + rhythm.deal(edit rng, (options.rivals else usual) - given.size)
+  workers = options.rivals?.count else usual
+  programme.check_crowd(workers)
+  given + rhythm.deal(edit rng, workers - given.size)
 }
 
 // The decor has its own stream, so that a change of rhythm doesn't redecorate the laundry. With
@@ -47,7 +74,7 @@ fn main() -> u8 {
   svg = animate(options) catch e {
     return cli.report(cli.invalid("same-old-stain", match e {
       RhythmError(problem) => problem.message
-      LoopTooLong(_) => "those rhythms take too long to line up"
+      TooLarge(_) => "too large: workers times beats in the loop may be at most {size_limit}"
     }))
   }
 

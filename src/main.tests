@@ -43,13 +43,11 @@ test "the same seed gives the same picture, printed or saved" with scenarios {
 test "a wrong command line is refused" with scenarios {
   with_tool(() => {
     expect refusal("-n 1") == "--rivals: a contest needs at least 2"
+    expect refusal("-n -{"9".repeat(30)}") == "--rivals: a contest needs at least 2"
+    expect refusal("-n many") == "--rivals has to be an integer"
     expect refusal("-n 2 -r L -r R -r L") == "there are more rhythms than rivals"
     expect refusal("-r LxR") == "a rhythm is made of L, R and . for a rest"
     expect refusal("-r ...") == "a rhythm needs at least one L or R"
-
-    sizes = [101, 103, 107, 109, 113, 127, 131, 137, 139, 149]
-    expect refusal(sizes.map(size => "-r {"L".repeat(size)}").join(" "))
-      == "those rhythms take too long to line up"
   })
 }
 
@@ -72,6 +70,16 @@ test "a huge picture is refused" with scenarios {
 
     sizes = [101, 103, 107, 109, 113]
     expect refusal(rhythm_options(sizes.map(size => "LR".repeat(size / 2) + "L"))) == too_large
+  })
+}
+
+test "so is one whose numbers are too large to count" with scenarios {
+  with_tool(() => {
+    expect refusal("-n {Int.max_value()}") == too_large
+    expect refusal("-n {"9".repeat(30)} -r LR") == too_large
+
+    sizes = [101, 103, 107, 109, 113, 127, 131, 137, 139, 149]
+    expect refusal(rhythm_options(sizes.map(size => "L".repeat(size)))) == too_large
   })
 }
 

@@ -23,6 +23,9 @@ const lead_in = 3
 // judge's time to frown and walk on.
 const turn_beats = 26
 
+// The most that the workers times the beats in the loop may be.
+pub const size_limit = 100_000
+
 // One worker's moment. Workers are numbered from the left.
 pub data Turn {
   worker: Int,
@@ -48,7 +51,8 @@ pub fn Turn.decoy(self) -> Int {
 // The turns are in order, and none runs over the end of the loop.
 pub data Programme { rhythms: List<Rhythm>, beats: Int, turns: List<Turn> }
 
-pub type LoopTooLong {}
+// The workers times the beats in the loop would be over the limit.
+pub type TooLarge {}
 
 // Returns the beat of the first loop that looks the same as this one.
 pub fn Programme.wrap(self, beat: Int) -> Int { beat.floor_mod(@beats) }
@@ -125,15 +129,32 @@ spec fn all_fit(rhythms: [Rhythm], beats: Int) -> Bool {
   every rhythm in rhythms { beats % rhythm.steps.size == 0 }
 }
 
-// Returns the fewest beats after which all of the rhythms start together again.
-fn common_period(rhythms: [Rhythm]) -> Size {
+// Returns the fewest beats after which all of the rhythms start together again, if that's at most
+// `most_beats`.
+fn common_period(rhythms: [Rhythm], most_beats: Size) -> Size {
+  require most_beats <= size_limit
   claim if succeeds { result > 0 and all_fit(rhythms, result) }
+  claim every beats in 1..most_beats + 1 {
+    if all_fit(rhythms, beats) { succeeds and beats % result == 0 }
+  }
 
   var period: Size = 1
-  for rhythm in rhythms {
+  for at, rhythm in rhythms {
+    invariant period > 0 and all_fit(rhythms[..at], period)
+    invariant every beats in 1..most_beats + 1 {
+      if all_fit(rhythms, beats) { beats % period == 0 }
+    }
+
     size = rhythm.steps.size
-    longer = period.checked_mul(size / size.gcd(period)) else fail LoopTooLong {}
-    period = Size.of(longer) else fail LoopTooLong {}
+    factor = size / size.gcd(period)
+    prove every beats in 1..most_beats + 1 {
+      if all_fit(rhythms, beats) { beats % (period * factor) == 0 }
+    } by {
+      least_multiple_divides(size, period, beats)
+    }
+
+    if factor > most_beats / period { fail TooLarge {} }
+    period *= factor
   }
 
   period
@@ -252,6 +273,14 @@ spec fn would_do(rhythms: [Rhythm], beats: Int, rest: Int) -> Bool {
     and rhythms.size * (turn_beats + 2 * rest) <= beats
 }
 
+// Refuses a crowd that's over the limit whatever its rhythms, so that they needn't be dealt.
+pub fn check_crowd(workers: Int) {
+  require workers > 0
+  claim succeeds == is_within_limit(workers, beats: workers * turn_beats)
+
+  if workers > size_limit / turn_beats / workers { fail TooLarge {} }
+}
+
 // `opening` is the place in the running order that goes first.
 pub fn plan(take rhythms: List<Rhythm>, opening: Int) -> Programme {
   require rhythms.size >= 2, 0 <= opening < rhythms.size
@@ -279,9 +308,11 @@ pub fn plan(take rhythms: List<Rhythm>, opening: Int) -> Programme {
 
   workers = rhythms.size
   longest_rest = rhythms.map(rhythm => rhythm.longest_rest()).max() else panic("there are workers")
+  most_beats = size_limit / workers
+  period = common_period(rhythms, most_beats)
   round_beats = workers * (turn_beats + 2 * longest_rest)
-  period = common_period(rhythms)
   beats = round_beats.round_up(period)
+  if beats > most_beats { fail TooLarge {} }
   prove every rhythm in rhythms { rhythm.repeats_after(beats) } by {
     divides_a_multiple(rhythm.steps.size, period, beats)
   }

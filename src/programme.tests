@@ -23,7 +23,20 @@ test "rhythms that seldom line up get several rounds" {
 test "rhythms that would take for ever to line up are refused" {
   sizes = [101, 103, 107, 109, 113, 127, 131, 137, 139, 149]
   patterns = sizes.map(size => "L".repeat(size)).join(" ")
-  expect plan(rhythms_of(patterns), 0) fails LoopTooLong {}
+  expect plan(rhythms_of(patterns), 0) fails TooLarge {}
+}
+
+test "exactly the limit is allowed, and a beat more isn't" {
+  expect plan(rhythms_of("L {"L".repeat(50_000)}"), 0).beats == 50_000
+  expect plan(rhythms_of("L {"L".repeat(50_001)}"), 0) fails TooLarge {}
+  expect plan(rhythms_of("L....... ".repeat(50)), 0).beats == 2000
+  expect plan(rhythms_of("L ".repeat(62)), 0).beats == 1612
+  expect plan(rhythms_of("L ".repeat(63)), 0) fails TooLarge {}
+}
+
+test "a long rest counts toward the limit, though the rhythms line up well within it" {
+  expect plan(rhythms_of("L L{".".repeat(9999)}"), 0).beats == 50_000
+  expect plan(rhythms_of("L L{".".repeat(10_000)}"), 0) fails TooLarge {}
 }
 
 test "everyone has a turn, in a loop that every rhythm fits" (troupe: Troupe) {

@@ -81,6 +81,9 @@ pub spec fn Rhythm.rests_at_most(self, wait: Int) -> Bool {
 // Returns the most beats that anyone has to wait for a footfall.
 pub fn Rhythm.longest_rest(self) -> Int {
   claim result >= 0 and @rests_at_most(result)
+  claim every wait: Int {
+    if @rests_at_most(wait) { result <= wait }
+  }
 
   var longest = 0
   for beat in 0..@steps.size {

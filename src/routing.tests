@@ -129,8 +129,9 @@ test "nor if it takes a deep pile, a long flight or several rounds" {
   expect stomps_made(plan, seed: each(0..3)) == most_stomps(plan)
 }
 
-test "nor if a tile has to lie for hours" {
-  slow = "LR" + ".".repeat(50_000)
+test "nor if a tile has to lie for as long as the limit allows" {
+  slow = each("LR" + ".".repeat(9998), "LR".repeat(10) + ".".repeat(12_480))
   plan = programme.plan(rhythms_of("{slow} {slow}"), 0)
+  expect plan.beats == 50_000
   expect stomps_made(plan, seed: 1) == most_stomps(plan)
 }

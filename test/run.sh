@@ -13,6 +13,18 @@ code=0
 [ "$code" = 2 ]
 grep -q 'at least 2' err
 
-# This is far more workers than a screen can show.
-"$PROGRAM" --rivals 40 --out crowd.svg
-[ "$(grep -c "class='bay'" crowd.svg)" = 40 ]
+# These are far more workers than a screen can show, and as many as the limit allows.
+"$PROGRAM" --rivals 57 --out crowd.svg
+[ "$(grep -c "class='bay'" crowd.svg)" = 57 ]
+"$PROGRAM" $(yes -- '-r L.......' | head -50) --out crowd.svg
+[ "$(grep -c "class='bay'" crowd.svg)" = 50 ]
+
+# A refusal comes at once, and leaves the file alone.
+for rivals in 58 1000000000000; do
+  code=0
+  timeout 5 "$PROGRAM" --rivals $rivals --out saved.svg > out 2> err || code=$?
+  [ "$code" = 2 ]
+  [ ! -s out ]
+  grep -q 'too large' err
+  cmp printed.svg saved.svg
+done
