@@ -1,7 +1,6 @@
 # Notes
 
 ## Open questions
-- **What if the rhythms don't balance?** Every stomp throws a tile, and dirt is never made, so over a loop each worker has to catch as many tiles as he throws. One who outpaces his rivals can't. Such rhythms aren't refused: he sits out some of his footfalls. As few are sat out in all as the turns allow, and nothing shares them fairly among the workers.
 - **May the judge walk in front of the old stain?** It's never hidden by a toga or another tile. But when the judge walks past the tub that it lies in, his head covers it for about a quarter of a second (`-n 4 -s 234`, 13.5 seconds in). That's left as it is, since a stain drawn in front of him would seem to be stuck to his face.
 
 ## Rules that always hold
@@ -14,10 +13,14 @@
 7. The same options give the same picture.
 8. From when a spotless toga leaves its tub until its splat, the only tile ever seen against it is the old stain, coming in to splat it.
 9. A picture whose workers times the beats in its loop is over 100,000 is refused at once and in little memory, however large the numbers. Nothing within that is refused for its size.
+10. The numbers on standard error are what the picture really shows.
 
 ## Other rules
 - A worker stomps on every footfall of his rhythm, except from his last stomp until he has lowered his splatted toga, and except for those that he sits out.
-- He sits a footfall out only when no way of throwing the tiles could add it without losing another stomp. That's common with two workers, and rare with more unless their rhythms are lopsided. The marker in the floor keeps time regardless.
+- Rhythms that don't balance are accepted. Each worker has to catch as many tiles as he throws, so one who outpaces his rivals sits out some footfalls. He does so only when no way of throwing the tiles could add one without losing another stomp, and nothing shares that fairly among the workers. The marker in the floor keeps time regardless.
+- Once the picture is printed or saved, each worker who plays less than nine tenths of his footfalls gets a line on standard error, from the left. His footfalls are his stomps in one loop and those that he sits out, but not those that he misses for his flourish. A run that fails writes no such line.
+- A rhythm's busyness is its footfalls divided by its beats. If the seed deals both of two workers, their rhythms are different and equally busy. So `L..R..L.R.R.`, which has no equal, is never in such a pair.
+- If one of two rhythms is given, the other is a built-in one that's nearest in busyness, and the seed settles ties. It may be the same as the given one.
 - A tile flies at most three tubs, and the old stain at most two. A flight takes at least two beats and one more for each tub, and at most 20.
 - A stomp other than a last one leaves behind a tile that landed at least a beat earlier.
 - The old stain is the first tile to hit each spotless toga, and has it to itself for two beats.
