@@ -13,7 +13,11 @@ pub data Contest { programme: Programme, old_stain: Circuit, others: List<Circui
 
 pub fn Contest.circuits(self) -> List<Circuit> { @others + [@old_stain] }
 
-fn Contest.throws(self) -> List<Throw> { @circuits().flat_map(circuit => circuit.throws) }
+pub fn Contest.throws(self) -> List<Throw> {
+  claim result == rules.throws_of(self)
+
+  @circuits().flat_map(circuit => circuit.throws)
+}
 
 // The worker whose tub the old stain starts and ends in.
 pub fn Contest.home(self) -> Int { @old_stain.throws[0].from }
@@ -112,20 +116,26 @@ fn Contest.tiles_carry_on(self) -> Bool {
 }
 
 // Returns each worker and beat at which his toga is out of his tub.
-fn flourishing_beats(turns: [Turn]) -> Set<(Int, Int)> {
+pub fn flourishing_beats(turns: [Turn]) -> Set<(Int, Int)> {
   claim every worker: Int, beat: Int {
-    if rules.is_flourishing(turns, worker, beat) { result.has((worker, beat)) }
+    result.has((worker, beat)) == rules.is_flourishing(turns, worker, beat)
   }
 
   var beats = Set<(Int, Int)>()
   for at, turn in turns {
-    invariant every done in 0..at {
-      every beat in turns[done].clean + 1..turns[done].resumes() {
-        beats.has((turns[done].worker, beat))
-      }
+    invariant every worker: Int, beat: Int {
+      beats.has((worker, beat)) == rules.is_flourishing(turns[..at], worker, beat)
     }
 
-    for beat in turn.clean + 1..turn.resumes() { beats.add((turn.worker, beat)) }
+    for now in turn.clean + 1..turn.resumes() {
+      invariant every worker: Int, beat: Int {
+        beats.has((worker, beat))
+          == (rules.is_flourishing(turns[..at], worker, beat)
+            or (worker == turn.worker and turn.clean < beat < now))
+      }
+
+      beats.add((turn.worker, now))
+    }
   }
 
   beats

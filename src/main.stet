@@ -2,10 +2,11 @@ import cli
 import io
 import markup
 import random
-import ./contest
+import ./contest { Contest }
 import ./picture
 import ./programme { TooLarge, size_limit }
 import ./rhythm { Rhythm, RhythmError }
+import ./tally
 
 // Makes a looping SVG of rival Roman laundry workers, who stomp their stains into each other's
 // tubs.
@@ -61,26 +62,44 @@ fn choose_rhythms(options: Options, edit rng: random.Rng) -> List<Rhythm> {
   given + rhythm.deal(edit rng, workers - given.size)
 }
 
+// Returns a line for each worker who sits out too much of his rhythm to go unmentioned.
+fn shortfalls(staged: Contest) -> List<Text> {
+  var lines = List<Text>()
+  for worker, count in tally.of_workers(staged) {
+    if not count.falls_short() { continue }
+    who = "worker {worker + 1} ({staged.programme.rhythms[worker].pattern()})"
+    lines.push(
+      "{who} plays only {count.stomps} of his {count.footfalls} footfalls, for want of tiles"
+    )
+  }
+
+  lines
+}
+
+data Animation { svg: Text, warnings: List<Text> }
+
 // The decor has its own stream, so that a change of rhythm doesn't redecorate the laundry. With
 // no clock or Random to use, the same options always give the same picture.
-fn animate(options: Options) -> Text uses markup.any_html {
+fn animate(options: Options) -> Animation uses markup.any_html {
   var play = random.stream(options.seed, 0), decor = random.stream(options.seed, 1)
   rhythms = choose_rhythms(options, edit play)
-  picture.draw(contest.stage(rhythms, edit play), edit decor).xml()
+  staged = contest.stage(rhythms, edit play)
+  Animation { svg: picture.draw(staged, edit decor).xml(), warnings: shortfalls(staged) }
 }
 
 fn main() -> u8 {
   options = cli.read<Options>("same-old-stain") catch e { return cli.report(e) }
-  svg = animate(options) catch e {
+  animation = animate(options) catch e {
     return cli.report(cli.invalid("same-old-stain", match e {
       RhythmError(problem) => problem.message
       TooLarge(_) => "too large: workers times beats in the loop may be at most {size_limit}"
     }))
   }
 
-  io.save_or_print(options.out?.path(), add => add(svg)) catch e {
+  io.save_or_print(options.out?.path(), add => add(animation.svg)) catch e {
     return io.report(1, "same-old-stain: {e}")
   }
 
+  for warning in animation.warnings { io.print_error("same-old-stain: {warning}") }
   0
 }

@@ -90,3 +90,38 @@ test "a refusal leaves the file as it was" with scenarios {
     expect refusal("-n 58 -o a.svg") == too_large and read_file("a.svg") == "kept"
   })
 }
+
+fn warning(who: Str, stomps: Int, footfalls: Int) -> Text {
+  "same-old-stain: worker {who} plays only {stomps} of his {footfalls} footfalls, for want of tiles\n"
+}
+
+test "a worker who sits out much of his rhythm is named" with scenarios {
+  with_tool(() => {
+    expect run_command("-r LR -r L... -o a.svg")
+      == CommandResult { stderr: warning("1 (LR)", 12, 48) }
+    expect run_command("-r l... -r lr -o a.svg")
+      == CommandResult { stderr: warning("2 (LR)", 12, 48) }
+    expect run_command("-r L... -r LR -r L....... -o a.svg")
+      == CommandResult { stderr: warning("2 (LR)", 38, 104) }
+
+    printed = run_command("-r L... -r LR -r L.......")
+    expect printed.exit_code == 0 and printed.stderr == warning("2 (LR)", 38, 104)
+    expect read_file("a.svg") == printed.stdout
+  })
+}
+
+test "however long his rhythm is" with scenarios {
+  with_tool(() => {
+    pattern = "LR".repeat(600)
+    expect run_command("-r {pattern} -r L... -o a.svg").stderr
+      .contains("worker 1 ({pattern}) plays")
+  })
+}
+
+test "but not by a run that fails" with scenarios {
+  with_tool(() => {
+    result = run_command("-r LR -r L... -o missing/a.svg")
+    expect result.exit_code == 1 and result.stderr.lines().size == 1
+    expect not result.stderr.contains("footfalls")
+  })
+}

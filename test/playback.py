@@ -78,7 +78,8 @@ class Animation:
 class Picture:
     def __init__(self, arguments):
         command = [os.environ["PROGRAM"], *arguments.split()]
-        root = ET.fromstring(subprocess.run(command, check=True, capture_output=True).stdout)
+        run = subprocess.run(command, check=True, capture_output=True, text=True)
+        root, self.warnings = ET.fromstring(run.stdout), run.stderr.splitlines()
         self.parents = {child: parent for parent in root.iter() for child in parent}
         self.depth = {element: index for index, element in enumerate(root.iter())}  # from the back
         self.animations = {
@@ -324,6 +325,23 @@ def check_nobody_idles(picture):
                 waiting.append(following)
 
 
+def check_warnings(picture):
+    """Standard error names just those who play under nine tenths, with the picture's numbers."""
+    expected = []
+    for worker, rhythm in enumerate(picture.rhythms):
+        footfalls = {beat for beat in range(picture.beats) if rhythm[beat % len(rhythm)] != "."}
+        for _, target, _, splat in picture.throws(picture.old_stain):
+            if target == worker:
+                footfalls -= set(range(picture.last_stomp(worker, splat) + 1, splat + RESUME_AFTER))
+        stomps = sum(throw.source == worker for throw in picture.all_throws())
+        if 10 * stomps < 9 * len(footfalls):
+            expected.append(
+                f"same-old-stain: worker {worker + 1} ({rhythm}) plays only {stomps} of his "
+                f"{len(footfalls)} footfalls, for want of tiles"
+            )
+    assert picture.warnings == expected, "the warnings aren't what the picture shows"
+
+
 def check_clean_moments(picture):
     flourished = set()
     for quarter in range(4 * picture.beats):
@@ -449,6 +467,7 @@ for arguments, rounds in [
     ("-r ..L -r ..L --seed 31", 1),
     ("-r L..R. -r LR. -r R......", 1),
     ("-r LR -r L..... -r L..... -r L..... -r LR", 1),
+    ("-r L...... -r LRLRLRLRLRLRLRLRLRLRLR.", 2),
     ("-r LRLRLRLRLR. -r L.R.L.R.L.R.L", 2),
     ("-r LR -r L.R..L. -r L..R..L.R.. -r LR.", 3),
     ("-r LR.L.R. -r LR.L.R.LR.. -r LR.L.R.LR..L.", 11),
@@ -458,6 +477,7 @@ for arguments, rounds in [
     check_cast(picture, arguments)
     check_footfalls(picture)
     check_nobody_idles(picture)
+    check_warnings(picture)
     check_clean_moments(picture)
     check_spotless_togas(picture)
     check_nothing_else_hides(picture)

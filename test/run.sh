@@ -13,6 +13,12 @@ code=0
 [ "$code" = 2 ]
 grep -q 'at least 2' err
 
+# A picture that can't be printed gets no line about sitting out.
+code=0
+"$PROGRAM" -r LR -r L... > /dev/full 2> err || code=$?
+[ "$code" = 1 ]
+[ "$(grep -c footfalls err)" = 0 ]
+
 # These are far more workers than a screen can show, and as many as the limit allows.
 "$PROGRAM" --rivals 57 --out crowd.svg
 [ "$(grep -c "class='bay'" crowd.svg)" = 57 ]
