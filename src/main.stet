@@ -59,7 +59,11 @@ fn choose_rhythms(options: Options, edit rng: random.Rng) -> List<Rhythm> {
   usual = if given.is_empty() { 3 + rng.below(3) } else { max(given.size, 2) }
   workers = options.rivals?.count else usual
   programme.check_crowd(workers)
-  given + rhythm.deal(edit rng, workers - given.size)
+  match given {
+    [] if workers == 2 => rhythm.deal_pair(edit rng)
+    [only] if workers == 2 => [only, rhythm.deal_rival(edit rng, only)]
+    else => given + rhythm.deal(edit rng, workers - given.size)
+  }
 }
 
 // Returns a line for each worker who sits out too much of his rhythm to go unmentioned.

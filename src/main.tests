@@ -125,3 +125,20 @@ test "but not by a run that fails" with scenarios {
     expect not result.stderr.contains("footfalls")
   })
 }
+
+fn dealt(arguments: Str) -> List<Text> {
+  description = run_command(arguments).stdout.cut_text("tubs: ").1?.cut('<').0
+    else panic("there's a description")
+  description.split(',').map(entry => copy entry.cut_last(' ').1 else panic("a name and a rhythm"))
+}
+
+test "two workers are dealt a fair match" with scenarios {
+  with_tool(() => {
+    seed = each(1..=10)
+    expect run_command("-n 2 -s {seed} -o a.svg") == CommandResult {}
+    for arguments in ["-r LR", "-n 2 -r LR"] {
+      [given, rival] = dealt("{arguments} -s {seed}") else panic("there are two workers")
+      expect given == "LR" and 3 * rival.count(".") == rival.size
+    }
+  })
+}

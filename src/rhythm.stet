@@ -103,6 +103,10 @@ const repertoire: List<Text> = [
   "L.R.LRL.", "L..RL.R.", "LRLR..L..R..", "L.RR..", "LRL.R.L.",
 ]
 
+fn built_in(pattern: Str) -> Rhythm {
+  parse(pattern) catch _ { panic("the repertoire has only valid patterns") }
+}
+
 // Deals rhythms from the repertoire, and repeats none until it has run out.
 pub fn deal(edit rng: random.Rng, count: Int) -> List<Rhythm> {
   var rhythms = List<Rhythm>(), deck = List<Text>()
@@ -113,8 +117,40 @@ pub fn deal(edit rng: random.Rng, count: Int) -> List<Rhythm> {
     }
 
     pattern = deck.pop() else panic("the deck was just filled")
-    rhythms.push(parse(pattern) catch _ { panic("the repertoire has only valid patterns") })
+    rhythms.push(built_in(pattern))
   }
 
   rhythms
+}
+
+// A rhythm's busyness is its footfalls divided by its beats. Returns how far apart two are, times
+// the beats of both, so that it's exact.
+fn busyness_gap(a: Rhythm, b: Rhythm) -> Int {
+  (a.footfalls() * b.steps.size - b.footfalls() * a.steps.size).abs()
+}
+
+fn Rhythm.footfalls(self) -> Int { @steps.count(step => step is not none) }
+
+// Deals two rhythms that are different and equally busy. Each of two workers has only the other's
+// tiles to throw, so a busier one would have to sit out.
+pub fn deal_pair(edit rng: random.Rng) -> List<Rhythm> {
+  all = repertoire.map(pattern => built_in(pattern))
+  var pairs = List<List<Rhythm>>()
+  for first in all {
+    for second in all {
+      if first != second and busyness_gap(first, second) == 0 { pairs.push([first, second]) }
+    }
+  }
+
+  rng.choice(pairs) else panic("some of the repertoire are equally busy")
+}
+
+// Deals one of the rhythms that are nearest to this one in busyness.
+pub fn deal_rival(edit rng: random.Rng, given: Rhythm) -> Rhythm {
+  all = repertoire.map(pattern => built_in(pattern))
+  nearest = all.filter(rival => all.all(other => {
+    busyness_gap(rival, given) * other.steps.size <= busyness_gap(other, given) * rival.steps.size
+  }))
+
+  rng.choice(nearest) else panic("some rhythm is nearest")
 }
