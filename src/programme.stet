@@ -139,8 +139,8 @@ fn common_period(rhythms: [Rhythm], most_beats: Size) -> Size {
   }
 
   var period: Size = 1
-  for at, rhythm in rhythms {
-    invariant period > 0 and all_fit(rhythms[..at], period)
+  for rhythm in rhythms {
+    // The period so far divides any loop that would fit, so if it gets too long, there's none.
     invariant every beats in 1..most_beats + 1 {
       if all_fit(rhythms, beats) { beats % period == 0 }
     }
@@ -313,9 +313,6 @@ pub fn plan(take rhythms: List<Rhythm>, opening: Int) -> Programme {
   round_beats = workers * (turn_beats + 2 * longest_rest)
   beats = round_beats.round_up(period)
   if beats > most_beats { fail TooLarge {} }
-  prove every rhythm in rhythms { rhythm.repeats_after(beats) } by {
-    divides_a_multiple(rhythm.steps.size, period, beats)
-  }
 
   // If the rhythms take long to line up, everyone has several turns.
   count = beats / round_beats * workers

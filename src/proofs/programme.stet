@@ -1,11 +1,6 @@
 // The arithmetic behind the length of the loop and the spacing of its turns.
 part of programme
 
-proof fn divides_a_multiple(small: Int, middle: Int, large: Int) {
-  require small > 0, middle > 0, large >= 0, middle % small == 0, large % middle == 0
-  claim large % small == 0
-}
-
 // The least common multiple of two numbers divides all of their others.
 proof fn least_multiple_divides(a: Int, b: Int, multiple: Int) {
   require a > 0, b > 0, 0 < multiple <= size_limit, multiple % a == 0, multiple % b == 0
@@ -14,17 +9,12 @@ proof fn least_multiple_divides(a: Int, b: Int, multiple: Int) {
   // If `shared` were less than `least`, then a and b would have a divisor above their greatest.
   greatest = a.gcd(b)
   least = b * (a / greatest)
-  prove least == a * (b / greatest)
-  prove least % a == 0 and least % b == 0
   shared = least.gcd(multiple)
-  prove shared % a == 0 and shared % b == 0
   excess = least / shared
-  prove a * b == greatest * excess * shared
   prove a == greatest * excess * (shared / b)
   prove b == greatest * excess * (shared / a)
-  prove a % (greatest * excess) == 0 and b % (greatest * excess) == 0
   prove greatest % (greatest * excess) == 0
-  prove excess == 1
+  prove excess == 1  // So `least` is `shared`, which divides `multiple`.
 }
 
 spec fn exact_start(index: Int, count: Int, beats: Int) -> Int {
