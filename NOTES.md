@@ -1,7 +1,7 @@
 # Notes
 
 ## Open questions
-- **May the judge walk in front of the old stain?** It's never hidden by a toga or another tile. But when the judge walks past the tub that it lies in, his head covers it for about a quarter of a second (`-n 4 -s 234`, 13.5 seconds in). That's left as it is, since a stain drawn in front of him would seem to be stuck to his face.
+None.
 
 ## Rules that always hold
 1. Dirt is never made or destroyed. Each tile is always in one toga or in the air.
@@ -10,10 +10,12 @@
 4. The judge never sees a spotless toga. He has just turned to someone else, and it's stained again before he turns back.
 5. The loop has no visible join.
 6. One marked wine stain can be followed through every tub and home again. Only it has to be home after one loop: other tiles of one kind may have traded places.
-7. The same options give the same picture.
+7. The same options give the same picture and the same sound, and asking for sound never changes the contest.
 8. From when a spotless toga leaves its tub until its splat, the only tile ever seen against it is the old stain, coming in to splat it.
-9. A picture whose workers times the beats in its loop is over 100,000 is refused at once and in little memory, however large the numbers. Nothing within that is refused for its size.
+9. A picture whose workers times the beats in its loop is over 100,000 is refused at once and in little memory, however large the numbers. No silent picture within that is refused for its size. With `--wav` or `--sound`, a loop of over 2,400 beats is refused at once too.
 10. The numbers on standard error are what the picture really shows.
+11. What you hear is what you see: every stomp, flourish and splat sounds on its beat, and nothing else does.
+12. The sound loops with no gap or click, and never clips.
 
 ## Other rules
 - A worker stomps on every footfall of his rhythm, except from his last stomp until he has lowered his splatted toga, and except for those that he sits out.
@@ -25,7 +27,18 @@
 - A stomp other than a last one leaves behind a tile that landed at least a beat earlier.
 - The old stain is the first tile to hit each spotless toga, and has it to itself for two beats.
 - Any other tile clears a spotless toga or passes behind it. Apart from the judge and other tiles, only that cloth ever hides a tile, and it never hides the old stain. From the splat on, tiles are in front of it again.
+- The judge may walk in front of the old stain.
+- The worker who tosses the old stain smirks from his toss until the splatted toga is back in its tub.
 - The turns go out along every other tub and back along the rest. If the loop is long enough, everyone has several, and the old stain comes home after each round.
 - A rhythm may be in either case, and needs at least one footfall. `L` is the worker's own left, which is the viewer's right.
 - With more than 14 workers, the names repeat.
 - A viewer that doesn't animate shows the first frame.
+- A thud dies away within its beat. A footfall that's sat out, or missed for a flourish, is silent.
+- Neighbors thud at least four semitones apart, and nobody below 290 Hz. A left foot is a semitone below the right. With more than six workers, the pitches repeat.
+- A fanfare starts on the beat after the last stomp and lasts four beats, so it's over by the splat. A splat lasts two.
+- Each sound starts from silence within 5 milliseconds after its beat begins, and fades to silence. A beat with no sound is all zeros.
+- Each sound comes from its worker's place, and a splat from the worker whom it hits. Further right in the row is further right in the stereo, and everyone is in both channels.
+- The loudest sample is between half and nine tenths of full scale, and every splat peaks above every beat that has only thuds. So each thud is quieter in a larger cast.
+- The sound in a picture starts off. It joins at the picture's current moment, and stays within a tenth of a second of it. Where it can't play, the horn shows that it's off and the picture still moves.
+- The refusals come in this order: a wrong command line or rhythm, a picture that's too large, one file for both picture and sound, a loop that's too long for sound. None touches a file.
+- `-o` and `--wav` are also refused if they spell one file in two ways, as with `a` and `./a`, or reach it through a link.
