@@ -166,7 +166,14 @@ fn cry(words: Str, side: Int) -> Html {
     """
 }
 
-// He frowns as he works, beams at his clean toga and is aghast at the splat.
+// Returns the spans of ticks from the end of each of these to the start of the next, round the
+// loop.
+fn gaps(period: Int, spans: [(Int, Int)]) -> List<(Int, Int)> {
+  List.filled_by(spans.size, at => (spans[at].1, spans.get(at + 1)?.0 else (spans[0].0 + period)))
+}
+
+// He frowns as he works, beams at his clean toga and is aghast at the splat. He smirks from when he
+// tosses the old stain until the toga that it hits is back in its tub.
 fn face(programme: Programme, worker: Int) -> Html {
   turns = programme.turns_of(worker)
   period = ticks(programme.beats)
@@ -184,17 +191,22 @@ fn face(programme: Programme, worker: Int) -> Html {
     <path d='M-9 -7V-6M9 -7V-6' stroke-width='5'/><ellipse cy='17' rx='5' ry='6' fill='{ink}'/>{cry("EHEU!", side)}
     """
 
-  works = turns.map(turn => {
-    next_clean = turns.first_where(later => later.clean > turn.clean)?.clean
-    (ticks(turn.resumes()) - 4, ticks(next_clean else turns[0].clean + programme.beats) + 2)
-  })
+  smirking: Html = """
+    <path class='smirk' d='M-16 -6H-5M5 -9Q11 -14 17 -9M-16 -1H-5M5 -1H16M-8 14Q4 19 13 9M10 7L16 11'/>
+    <path d='M-10 1V2M10 1V2' stroke-width='5'/>
+    """
 
   beams = turns.map(turn => (ticks(turn.clean) + 2, ticks(turn.splat()) + 1))
   gapes = turns.map(turn => (ticks(turn.splat()) + 1, ticks(turn.resumes()) - 4))
+  smirks = programme.turns
+    .filter(turn => turn.rival == worker)
+    .map(turn => (ticks(turn.toss), ticks(turn.lowers() + 1)))
+  works = gaps(period, (beams + gapes + smirks).sorted()).filter(((start, end)) => start < end)
   Html.join([
     motion.shown_during(period, works, working),
     motion.shown_during(period, beams, beaming),
     motion.shown_during(period, gapes, aghast),
+    motion.shown_during(period, smirks, smirking),
   ])
 }
 

@@ -103,6 +103,7 @@ class Picture:
             {"L": self.within(marked(bay, "left")[0])[0], "R": self.within(marked(bay, "right")[0])[0]}
             for bay in marked(root, "bay")
         ]
+        self.smirks = [marked(bay, "smirk")[0] for bay in marked(root, "bay")]
         judge = marked(root, "judge")[0]
         self.props = [  # all that's painted over the tiles, apart from sparks, the judge and each other
             shape
@@ -416,6 +417,22 @@ def check_judge(picture):
         assert picture.watched(clean) in set(range(len(picture.togas))) - {worker}
 
 
+def check_faces(picture):
+    """Each worker wears one face, which is a smirk from his toss until that toga is lowered."""
+    smirking = set()
+    for rival, worker, toss, splat in picture.throws(picture.old_stain):
+        lowered = next(beat for beat in range(splat, splat + 99) if picture.raised(worker, beat) < 1)
+        smirking |= {(rival, beat) for beat in range(toss, lowered)}
+
+    for worker, smirk in enumerate(picture.smirks):
+        faces = picture.within(picture.parents[picture.parents[smirk]])
+        for beat in range(picture.beats):
+            for moment in (beat + 0.02, beat + 0.85):
+                assert abs(sum(face.at(moment)[0] for face in faces) - 1) < 0.05, "a face is doubled or blank"
+                wanted = (worker, beat) in smirking
+                assert abs(picture.opacity(smirk, moment) - wanted) < 0.05, "a smirk is mistimed"
+
+
 def check_join(picture):
     assert all(picture.beats % len(rhythm) == 0 for rhythm in picture.rhythms)
 
@@ -483,6 +500,7 @@ for arguments, rounds in [
     check_nothing_else_hides(picture)
     check_old_stain(picture, rounds)
     check_judge(picture)
+    check_faces(picture)
     check_join(picture)
     check_still_pose(picture)
 
