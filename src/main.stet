@@ -6,7 +6,9 @@ import ./contest { Contest }
 import ./picture
 import ./programme { TooLarge, size_limit }
 import ./rhythm { Rhythm, RhythmError }
+import ./soundtrack
 import ./tally
+import ./wav
 
 // Makes a looping SVG of rival Roman laundry workers, who stomp their stains into each other's
 // tubs.
@@ -15,6 +17,7 @@ data Options {
   rhythms: List<Text>,  // the next worker's rhythm, such as L.R. (left, rest, right, rest)
   seed: Int = 1,        // decides all that you don't
   out: cli.File?,       // where to save the SVG, which is otherwise printed
+  wav: cli.File?,       // where to save one loop of the sound, as a WAV
 } where rhythms.size <= (rivals?.count else rhythms.size), "there are more rhythms than rivals"
 
 type Rivals = Headcount where it.count >= 2, "a contest needs at least 2"
@@ -45,7 +48,8 @@ Options is cli.Cli {
   rivals as "-n --rivals N",
   rhythms as "-r --rhythm PATTERN",
   seed as "-s --seed",
-  out as "-o --out"
+  out as "-o --out",
+  wav as "-w --wav PATH"
 }
 
 // The given rhythms go to the workers on the left, and the seed deals the rest.
@@ -80,15 +84,31 @@ fn shortfalls(staged: Contest) -> List<Text> {
   lines
 }
 
-data Animation { svg: Text, warnings: List<Text> }
+// `wav` is none unless sound was asked for.
+data Animation { svg: Text, wav: List<u8>?, warnings: List<Text> }
 
 // The decor has its own stream, so that a change of rhythm doesn't redecorate the laundry. With
-// no clock or Random to use, the same options always give the same picture.
+// no clock or Random to use, the same options always give the same picture and sound.
 fn animate(options: Options) -> Animation uses markup.any_html {
   var play = random.stream(options.seed, 0), decor = random.stream(options.seed, 1)
   rhythms = choose_rhythms(options, edit play)
   staged = contest.stage(rhythms, edit play)
-  Animation { svg: picture.draw(staged, edit decor).xml(), warnings: shortfalls(staged) }
+  recording = if options.wav is none { none } else { some(wav.encode(soundtrack.record(staged))) }
+  Animation {
+    svg: picture.draw(staged, edit decor).xml(),
+    wav: recording,
+    warnings: shortfalls(staged),
+  }
+}
+
+// The sound goes first, so that there's no picture if it can't be saved.
+fn write(animation: Animation, options: Options) {
+  if options.wav is some(file) {
+    recording = animation.wav else panic("sound was asked for")
+    io.save_or_print(file.path(), add => add(recording))
+  }
+
+  io.save_or_print(options.out?.path(), add => add(animation.svg))
 }
 
 fn main() -> u8 {
@@ -100,10 +120,7 @@ fn main() -> u8 {
     }))
   }
 
-  io.save_or_print(options.out?.path(), add => add(animation.svg)) catch e {
-    return io.report(1, "same-old-stain: {e}")
-  }
-
+  write(animation, options) catch e { return io.report(1, "same-old-stain: {e}") }
   for warning in animation.warnings { io.print_error("same-old-stain: {warning}") }
   0
 }

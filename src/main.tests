@@ -1,5 +1,5 @@
 // These tests run the real main on a simulated machine.
-import server/scenarios { CommandResult, read_file, run_command, write_file }
+import server/scenarios { CommandResult, read_file, read_file_bytes, run_command, write_file }
 
 fn with_tool(scene: fn()) { scenarios.run(main, autostart: false, scene) }
 
@@ -140,5 +140,31 @@ test "two workers are dealt a fair match" with scenarios {
       [given, rival] = dealt("{arguments} -s {seed}") else panic("there are two workers")
       expect given == "LR" and 3 * rival.count(".") == rival.size
     }
+  })
+}
+
+test "the sound lasts one loop, and the picture is just as without it" with scenarios {
+  with_tool(() => {
+    expect run_command("-r L.R. -r LR.. -o a.svg --wav a.wav") == CommandResult {}
+    expect read_file_bytes("a.wav")?.size == 44 + 4 * 360_000
+    expect run_command("-r L.R. -r LR.. -w b.wav") == run_command("-r L.R. -r LR..")
+    expect read_file("a.svg") == run_command("-r L.R. -r LR..").stdout
+    expect read_file_bytes("a.wav") == read_file_bytes("b.wav")
+  })
+}
+
+test "there's no picture if the sound can't be saved" with scenarios {
+  with_tool(() => {
+    result = run_command("{each("-n 3", "-r LR -r L... -o a.svg")} --wav missing/a.wav")
+    expect result.exit_code == 1 and result.stdout.is_empty() and read_file("a.svg") is none
+    expect result.stderr.lines().size == 1 and result.stderr.contains("missing/a.wav")
+  })
+}
+
+test "the sound stays if only the picture can't be saved" with scenarios {
+  with_tool(() => {
+    result = run_command("-r L.R. -r LR.. -o missing/a.svg --wav a.wav")
+    expect result.exit_code == 1 and result.stderr.contains("missing/a.svg")
+    expect read_file_bytes("a.wav")?.size == 44 + 4 * 360_000
   })
 }

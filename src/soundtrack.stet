@@ -1,0 +1,64 @@
+// Mixes one loop of the contest's sound. Its samples are the left and the right of each frame.
+import ./contest { Contest }
+import ./cues { Cue }
+import ./sound { Sound, frames_per_beat }
+
+const samples_per_beat = 2 * frames_per_beat
+
+// The finished mix's loudest sample. Full scale is 32,767.
+const loudest = 28_000
+
+// How high each thud peaks, before they're added up.
+const thud_peak = 10_000
+
+// Returns a worker's shares of the left and the right channel. At an end of the row, they're four
+// to one.
+fn balance(worker: Int, workers: Int) -> (Int, Int) {
+  (workers - 1 + 3 * (workers - 1 - worker), workers - 1 + 3 * worker)
+}
+
+// Returns a sound in stereo, from this worker's place. It reaches `peak` in the nearer channel.
+fn placed(sound: Sound, worker: Int, workers: Int, peak: Int) -> List<i32> {
+  waveform = sound.waveform(worker)
+  highest = waveform.map(level => level.abs()).max() else panic("a sound has frames")
+  (left, right) = balance(worker, workers)
+  gain = F64(peak) / highest / F64(max(left, right))
+  var samples = List<i32>()
+  for level in waveform {
+    for share in [left, right] {
+      sample = (level * gain * F64(share)).round().to_int() else panic("no sound is all silence")
+      samples.push(i32(sample))
+    }
+  }
+
+  samples
+}
+
+// Adds each cue's sound to the mix, from its beat.
+fn play(edit mix: List<i32>, all: [Cue], workers: Int, peak: Int) {
+  var clips = Map<(Sound, Int), List<i32>>()
+  for cue in all {
+    clip = clips.get_or_insert_by((cue.sound, cue.worker), () => {
+      placed(cue.sound, cue.worker, workers, peak)
+    })
+
+    start = cue.beat * samples_per_beat
+    for at in 0..cue.sound.beats() * samples_per_beat { mix[start + at] += clip[at] }
+  }
+}
+
+// Turns the whole mix up or down, so that its loudest sample is `peak`.
+fn level(edit mix: List<i32>, peak: Int) {
+  var highest = 0
+  for sample in mix { highest = max(highest, Int(sample).abs()) }
+  if highest == 0 { return }
+  for edit sample in mix { sample = i32(Int(sample) * peak / highest) }
+}
+
+pub fn record(contest: Contest) -> List<i32> {
+  workers = contest.programme.rhythms.size
+  var mix = List.filled(contest.programme.beats * samples_per_beat, i32(0))
+  play(edit mix, cues.of_stomps(contest), workers, thud_peak)
+  level(edit mix, loudest)
+  mix
+}
