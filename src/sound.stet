@@ -6,12 +6,14 @@ import ./rhythm { Foot }
 pub const frames_per_second = 24_000
 pub const frames_per_beat = 6000
 
-pub type Sound = thud(Foot)
+pub type Sound = thud(Foot) | fanfare | splat
 
 // How long it lasts.
 pub fn Sound.beats(self) -> Int {
   match self {
     :thud(_) => 1
+    :fanfare => 4
+    :splat => 2
   }
 }
 
@@ -66,11 +68,60 @@ fn thud(frames: Int, pitch: F64, edit hiss: Hiss) -> List<F64> {
   })
 }
 
+// A note of the fanfare, in semitones above the worker's own and in seconds.
+data Note { semitones_up: Int, start: F64, length: F64 }
+
+// Ta-ta-ta, ta-taaa.
+const tune: List<Note> = [
+  Note { semitones_up: 0, start: 0.0, length: 0.075 },
+  Note { semitones_up: 0, start: 0.083, length: 0.075 },
+  Note { semitones_up: 0, start: 0.167, length: 0.075 },
+  Note { semitones_up: 5, start: 0.25, length: 0.16 },
+  Note { semitones_up: 0, start: 0.417, length: 0.075 },
+  Note { semitones_up: 9, start: 0.5, length: 0.48 },
+]
+
+// A brassy note, which scoops up to its pitch, and wobbles more the longer that it's held.
+fn trumpet(time: F64, length: F64, pitch: F64) -> F64 {
+  loudness = envelope(time, length, attack: 0.01, release: length / 3.0)
+  if loudness == 0.0 { return 0.0 }
+  scoop = 0.001 * (1.0 - decay(time, 0.02))
+  wobble = 0.0015 * time * (tau * 6.0 * time).sin()
+  angle = tau * pitch * (time - scoop + wobble)
+  var wave = 0.0
+  for harmonic in 1..=7 {
+    wave += (F64(harmonic) * angle).sin() * (0.7 * loudness).powi(harmonic)
+  }
+
+  wave + 0.2 * loudness * angle.sin()
+}
+
+fn fanfare(frames: Int, worker: Int) -> List<F64> {
+  List.filled_by(frames, frame => tune.sum(note => {
+    trumpet(seconds(frame) - note.start, note.length, hertz(worker, note.semitones_up))
+  }))
+}
+
+// A slap of noise that turns dull, a sinking groan and some drips. It's overdriven, to be fat.
+fn splat(frames: Int, edit hiss: Hiss) -> List<F64> {
+  List.filled_by(frames, frame => {
+    time = seconds(frame)
+    squelch = 1.0 + 0.5 * (tau * 33.0 * time).sin()
+    slap = hiss.next(0.12 + 0.7 * decay(time, 0.06)) * decay(time, 0.11) * squelch
+    groan = slide(time, 620.0, 130.0, 0.08) * decay(time, 0.09)
+    drips = drip(time - 0.19, 700.0) + drip(time - 0.28, 950.0) + drip(time - 0.36, 560.0)
+    wave = (2.5 * slap + 0.9 * groan + 0.25 * drips).tanh()
+    wave * envelope(time, length: 0.48, attack: 0.002, release: 0.15)
+  })
+}
+
 // Returns the sound as this worker makes it. It starts from 0 and ends there.
 pub fn Sound.waveform(self, worker: Int) -> List<F64> {
   frames = @beats() * frames_per_beat
   var hiss = Hiss { rng: random.new(worker) }
   match self {
     :thud(foot) => thud(frames, hertz(worker, if foot is :left { -1 } else { 0 }), edit hiss)
+    :fanfare => fanfare(frames, worker)
+    :splat => splat(frames, edit hiss)
   }
 }

@@ -1,4 +1,4 @@
-fn every_sound() -> List<Sound> { [:thud(:left), :thud(:right)] }
+fn every_sound() -> List<Sound> { [:thud(:left), :thud(:right), :fanfare, :splat] }
 
 fn peak(levels: [F64]) -> F64 {
   levels.map(level => level.abs()).max() else panic("it has frames")

@@ -8,8 +8,11 @@ const samples_per_beat = 2 * frames_per_beat
 // The finished mix's loudest sample. Full scale is 32,767.
 const loudest = 28_000
 
-// How high each thud peaks, before they're added up.
-const thud_peak = 10_000
+// How high the parts peak against each other. `thuds_peak` is for all of the thuds together, so it
+// holds for any cast. A splat is over twice that, so it tops them even if they pull against it.
+const thuds_peak = 10_000
+const fanfare_peak = 8000
+const splat_peak = 22_000
 
 // Returns a worker's shares of the left and the right channel. At an end of the row, they're four
 // to one.
@@ -58,7 +61,10 @@ fn level(edit mix: List<i32>, peak: Int) {
 pub fn record(contest: Contest) -> List<i32> {
   workers = contest.programme.rhythms.size
   var mix = List.filled(contest.programme.beats * samples_per_beat, i32(0))
-  play(edit mix, cues.of_stomps(contest), workers, thud_peak)
+  play(edit mix, cues.of_stomps(contest), workers, thuds_peak)
+  level(edit mix, thuds_peak)
+  play(edit mix, cues.of_flourishes(contest.programme), workers, fanfare_peak)
+  play(edit mix, cues.of_splats(contest.programme), workers, splat_peak)
   level(edit mix, loudest)
   mix
 }

@@ -2,8 +2,9 @@
 """Plays the SVGs that $PROGRAM writes, and checks the rules on what a viewer would see.
 
 It knows nothing of the routing. It reads where the tiles, feet, togas and judge are from the
-animation elements alone.
+animation elements alone. Then it listens to the WAV, and checks that against what it saw.
 """
+import array
 import bisect
 import collections
 import functools
@@ -11,6 +12,7 @@ import math
 import os
 import re
 import subprocess
+import wave
 import xml.etree.ElementTree as ET
 
 BEAT = 0.25  # seconds
@@ -18,6 +20,8 @@ BAY, MARGIN, RIM, PARTITION_TOP = 240, 30, 510, 478
 GOLD = "#f2b632"
 REACH = 3  # tubs
 LONGEST_FLIGHT, SPLAT_ALONE, RESUME_AFTER = 20, 2, 7  # beats
+FANFARE_BEATS, SPLAT_BEATS = 4, 2
+FRAMES_PER_SECOND, FRAMES_PER_BEAT, FULL_SCALE = 24_000, 6000, 32_768
 SVG = "{http://www.w3.org/2000/svg}"
 
 # A point is a complex number.
@@ -464,6 +468,67 @@ def check_still_pose(picture):
             assert abs(still - moving) < unit, "the still pose isn't the first frame"
 
 
+def listen(arguments):
+    """Returns the samples of each beat, left and right in turn."""
+    command = [os.environ["PROGRAM"], *arguments.split(), "--wav", "heard.wav"]
+    subprocess.run(command, check=True, capture_output=True)
+    with wave.open("heard.wav") as file:
+        assert file.getparams()[:3] == (2, 2, FRAMES_PER_SECOND)
+        assert file.getnframes() % FRAMES_PER_BEAT == 0
+        beats = [array.array("h", file.readframes(FRAMES_PER_BEAT)) for _ in range(file.getnframes() // FRAMES_PER_BEAT)]
+    os.remove("heard.wav")
+    return beats
+
+
+def expected_sounds(picture):
+    """Returns what should be heard on each beat: its kind, its worker and how many beats old it is."""
+    sounds = [set() for _ in range(picture.beats)]
+    for worker, _, start, _ in picture.all_throws():
+        rhythm = picture.rhythms[worker]
+        sounds[start].add((rhythm[start % len(rhythm)], worker, 0))
+    for _, worker, _, splat in picture.throws(picture.old_stain):
+        fanfare = picture.last_stomp(worker, splat) + 1
+        assert fanfare + FANFARE_BEATS <= splat, "a fanfare runs into its splat"
+        for kind, start, beats in [("fanfare", fanfare, FANFARE_BEATS), ("splat", splat, SPLAT_BEATS)]:
+            for age in range(beats):
+                sounds[start + age].add((kind, worker, age))
+    return [frozenset(each) for each in sounds]
+
+
+def peak(samples):
+    return max(max(samples), -min(samples))
+
+
+def check_sound(picture, heard):
+    assert len(heard) == picture.beats, "the sound doesn't last one loop"
+    beats = list(zip(expected_sounds(picture), heard))
+    for sounds, samples in beats:
+        assert any(samples) == bool(sounds), "what's heard isn't what's seen"
+        if sounds and all(age == 0 for _, _, age in sounds):
+            assert peak(samples[:2]) == 0 < peak(samples[:240]), "a sound starts late or with a click"
+    assert peak(heard[0][:2]) == peak(heard[-1][-2:]) == 0, "the join clicks"
+
+    # A stomp that's lost, added or on the wrong foot would show here, however busy its beat is.
+    pairs = {(sounds, samples.tobytes()) for sounds, samples in beats}
+    assert len(pairs) == len({sounds for sounds, _ in pairs}), "beats that look alike sound different"
+    assert len(pairs) == len({samples for _, samples in pairs}), "beats that look different sound alike"
+
+    thuds = max(peak(samples) for sounds, samples in beats if all(kind in ("L", "R") for kind, _, _ in sounds))
+    for _, _, _, splat in picture.throws(picture.old_stain):
+        assert peak(heard[splat]) > thuds, "a splat is drowned"
+    assert 0.5 <= max(map(peak, heard)) / FULL_SCALE <= 0.9
+
+    # Whatever is heard alone is as far along the stereo as its worker is along the row.
+    places = sorted(
+        (worker, peak(samples[1::2]) / peak(samples[::2]))
+        for sounds, samples in beats
+        if len(sounds) == 1
+        for _, worker, _ in sounds
+    )
+    for (worker, ratio), (next_worker, next_ratio) in zip(places, places[1:]):
+        assert next_ratio < 1.05 * ratio if worker == next_worker else next_ratio > 1.2 * ratio, "a sound is misplaced"
+
+
 def check_own_last_tile():
     """Nine seconds in, the tile of PRIMUS's last stomp is rising with his spotless toga."""
     picture, beat = Picture("-n 4 -s 234"), 9 / BEAT
@@ -503,6 +568,7 @@ for arguments, rounds in [
     check_faces(picture)
     check_join(picture)
     check_still_pose(picture)
+    check_sound(picture, listen(arguments))
 
 # Which tiles cross a toga, and how it's waved, change with the seed.
 for seed in range(10, 30):

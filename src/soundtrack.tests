@@ -1,0 +1,43 @@
+import random
+import ./samples { rhythms_of }
+
+fn staged(patterns: Str, seed: Int = 1) -> Contest {
+  var rng = random.new(seed)
+  contest.stage(rhythms_of(patterns), edit rng)
+}
+
+fn peak(samples: [i32]) -> Int {
+  var highest = 0
+  for sample in samples { highest = max(highest, Int(sample).abs()) }
+  highest
+}
+
+test "every splat peaks above the thuds, and the loudest sample is half to nine tenths" {
+  set_time_limit(120s)
+  contest = staged(each("L R", "LR L.........", "L....... ....R...", "L L L L L L L L"), each(1, 2))
+  mix = record(contest)
+  expect 16_384 <= peak(mix) <= 29_490
+
+  peaks = mix.chunks(12_000).map(beat => peak(beat))
+  var only_thuds = copy peaks
+  for turn in contest.programme.turns {
+    for beat in turn.clean + 1..turn.clean + 5 { only_thuds[beat] = 0 }
+    for beat in turn.splat()..turn.splat() + 2 { only_thuds[beat] = 0 }
+  }
+
+  expect contest.programme.turns.all(turn => only_thuds.all(thuds => thuds < peaks[turn.splat()]))
+}
+
+test "each sound comes from its worker's place, and is in both channels" {
+  sound = each(Sound.thud(:left), Sound.fanfare, Sound.splat)
+  workers = each(2, 3, 62)
+  var rightness = 0.0
+  for worker in 0..workers {
+    frames = placed(sound, worker, workers, peak: 10_000)
+    left = peak(frames.chunks(2).map(frame => frame[0]))
+    right = peak(frames.chunks(2).map(frame => frame[1]))
+    expect max(left, right) == 10_000 and min(left, right) >= 2500
+    expect F64(right) / F64(left) > rightness
+    rightness = F64(right) / F64(left)
+  }
+}
