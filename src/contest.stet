@@ -31,21 +31,25 @@ pub type Foul =
   | old_stain_strayed
   | old_stain_upstaged
 
-pub fn stage(take rhythms: List<Rhythm>, edit rng: random.Rng) -> Contest {
-  claim if succeeds { result.programme.rhythms == old rhythms }
+// Plans the loop and its turns. That's quick, whereas staging them can take a minute.
+pub fn schedule(take rhythms: List<Rhythm>, edit rng: random.Rng) -> Programme {
+  claim if succeeds { result.rhythms == old rhythms }
+  claim if succeeds { programme.is_within_limit(result.rhythms.size, result.beats) }
   claim if succeeds {
-    programme.is_within_limit(result.programme.rhythms.size, result.programme.beats)
+    result.has_one_turn_at_a_time() and result.passes_the_stain_on()
   }
-
-  claim if succeeds {
-    result.programme.has_one_turn_at_a_time() and result.programme.passes_the_stain_on()
-  }
-
-  // These hold because a contest with a foul stops the program.
-  claim if succeeds { result.foul() is none and rules.are_kept(result) }
 
   opening = rng.below(rhythms.size)
-  plan = programme.plan(rhythms, opening)
+  programme.plan(rhythms, opening)
+}
+
+pub fn stage(take plan: Programme, edit rng: random.Rng) -> Contest {
+  proved require programme.is_within_limit(plan.rhythms.size, plan.beats)
+  claim result.programme == old plan
+
+  // These hold because a contest with a foul stops the program.
+  claim result.foul() is none and rules.are_kept(result)
+
   throws = routing.route(plan, edit rng)
   contest = Contest {
     old_stain: circuits.of_old_stain(throws),

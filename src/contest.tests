@@ -1,13 +1,9 @@
-import ./samples { Troupe, rhythms_of }
+import ./samples { Troupe, contest_of, rhythms_of }
 
-fn staged(patterns: Str) -> Contest {
-  var rng = random.new(1)
-  stage(rhythms_of(patterns), edit rng)
-}
+fn staged(patterns: Str) -> Contest { contest_of(rhythms_of(patterns)) }
 
 test "any troupe can be staged" (troupe: Troupe, seed: u8) {
-  var rng = random.new(seed)
-  expect stage(troupe.rhythms(), edit rng).foul() is none
+  expect contest_of(troupe.rhythms(), seed).foul() is none
 }
 
 test "so can the most lopsided ones" {

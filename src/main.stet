@@ -92,7 +92,8 @@ data Animation { svg: Text, wav: List<u8>?, warnings: List<Text> }
 fn animate(options: Options) -> Animation uses markup.any_html {
   var play = random.stream(options.seed, 0), decor = random.stream(options.seed, 1)
   rhythms = choose_rhythms(options, edit play)
-  staged = contest.stage(rhythms, edit play)
+  plan = contest.schedule(rhythms, edit play)
+  staged = contest.stage(plan, edit play)
   recording = if options.wav is none { none } else { some(wav.encode(soundtrack.record(staged))) }
   Animation {
     svg: picture.draw(staged, edit decor).xml(),

@@ -1,8 +1,16 @@
 // Casts for the tests of several modules.
+import random
+import ./contest { Contest }
 import ./rhythm { Foot, Rhythm }
 
 pub fn rhythms_of(patterns: Str) -> List<Rhythm> {
   patterns.words().map(word => rhythm.parse(word))
+}
+
+pub fn contest_of(rhythms: [Rhythm], seed: Int = 1) -> Contest {
+  var rng = random.new(seed)
+  plan = contest.schedule(rhythms, edit rng)
+  contest.stage(plan, edit rng)
 }
 
 // A generated rhythm. Its size is bounded so that several of them line up in a short loop.

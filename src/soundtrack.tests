@@ -1,10 +1,4 @@
-import random
-import ./samples { rhythms_of }
-
-fn staged(patterns: Str, seed: Int = 1) -> Contest {
-  var rng = random.new(seed)
-  contest.stage(rhythms_of(patterns), edit rng)
-}
+import ./samples { contest_of, rhythms_of }
 
 fn peak(samples: [i32]) -> Int {
   var highest = 0
@@ -14,7 +8,8 @@ fn peak(samples: [i32]) -> Int {
 
 test "every splat peaks above the thuds, and the loudest sample is half to nine tenths" {
   set_time_limit(120s)
-  contest = staged(each("L R", "LR L.........", "L....... ....R...", "L L L L L L L L"), each(1, 2))
+  patterns = each("L R", "LR L.........", "L....... ....R...", "L L L L L L L L")
+  contest = contest_of(rhythms_of(patterns), seed: each(1, 2))
   mix = record(contest)
   expect 16_384 <= peak(mix) <= 29_490
 

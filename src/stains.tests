@@ -1,12 +1,10 @@
-import random
-import ./samples { Troupe }
+import ./samples { Troupe, contest_of }
 
 test "a tile is under the foot at each stomp, and on the toga when it lands" (
   troupe: Troupe,
   seed: u8,
 ) {
-  var rng = random.new(seed)
-  staged = contest.stage(troupe.rhythms(), edit rng)
+  staged = contest_of(troupe.rhythms(), seed)
   plan = staged.programme
   for circuit in staged.circuits() {
     route = Route.of(plan, circuit, _ => (0, 0))
@@ -23,8 +21,8 @@ test "a tile is under the foot at each stomp, and on the toga when it lands" (
 }
 
 test "no two tiles lie on one spot" {
-  var rng = random.new(each(0..4)), taken = Set<(Int, Int, Int)>()
-  staged = contest.stage(samples.rhythms_of(each("LR LR", "L.R. LR. LRLR")), edit rng)
+  var taken = Set<(Int, Int, Int)>()
+  staged = contest_of(samples.rhythms_of(each("LR LR", "L.R. LR. LRLR")), seed: each(0..4))
   plan = staged.programme
   chosen = choose_spots(staged)
   for circuit in staged.others {

@@ -1,5 +1,4 @@
-import random
-import ./samples { Troupe }
+import ./samples { Troupe, contest_of }
 import ./worker as figure
 
 expect Tally { stomps: 89, footfalls: 99 }.falls_short()
@@ -9,8 +8,7 @@ test "a tally counts the stomps that are drawn, and no more than could be" (
   troupe: Troupe,
   seed: u8,
 ) {
-  var rng = random.new(seed)
-  staged = contest.stage(troupe.rhythms(), edit rng)
+  staged = contest_of(troupe.rhythms(), seed)
   feet = figure.footwork(staged)
   for worker, tally in of_workers(staged) {
     expect tally.stomps == feet[worker].count(foot => foot is not none)

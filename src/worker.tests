@@ -1,13 +1,11 @@
-import random
-import ./samples { Troupe }
+import ./samples { Troupe, contest_of }
 
 test "a foot is stamped down on each beat that throws a tile, and on no other" (
   troupe: Troupe,
   seed: u8,
   foot: Foot,
 ) {
-  var rng = random.new(seed)
-  staged = contest.stage(troupe.rhythms(), edit rng)
+  staged = contest_of(troupe.rhythms(), seed)
   plan = staged.programme
   track = leg(plan, 0, footwork(staged)[0], foot)
   var stamps = List<Int>()
