@@ -1,4 +1,5 @@
 import cli
+import file_details
 import io
 import markup
 import random
@@ -6,7 +7,7 @@ import ./contest { Contest }
 import ./picture
 import ./programme { TooLarge, size_limit }
 import ./rhythm { Rhythm, RhythmError }
-import ./soundtrack
+import ./soundtrack { TooLong, most_beats }
 import ./tally
 import ./wav
 
@@ -52,6 +53,25 @@ Options is cli.Cli {
   wav as "-w --wav PATH"
 }
 
+fn Options.wants_sound(self) -> Bool { @wav is not none }
+
+// The picture would be saved over the sound.
+type SameFile {}
+
+// Whether saving to each would write one file, which needn't exist yet.
+fn lead_to_one_file(first: Path, second: Path) -> Bool {
+  a = file_details.resolve_link(first)
+  b = file_details.resolve_link(second)
+  io.is_same_file(a, b) or (io.is_within(a, b) and io.is_within(b, a))
+}
+
+fn Options.names_one_file(self) -> Bool {
+  (some(out), some(sound)) = (@out?.path(), @wav?.path()) else return false
+
+  // A path that can't be followed can't be written either, and that's reported when it's tried.
+  out.display() == sound.display() or (lead_to_one_file(out, sound) catch _ { false })
+}
+
 // The given rhythms go to the workers on the left, and the seed deals the rest.
 fn choose_rhythms(options: Options, edit rng: random.Rng) -> List<Rhythm> {
   // A huge crowd is refused before it's dealt. Its loop would have a beat for each worker at least.
@@ -89,12 +109,15 @@ data Animation { svg: Text, wav: List<u8>?, warnings: List<Text> }
 
 // The decor has its own stream, so that a change of rhythm doesn't redecorate the laundry. With
 // no clock or Random to use, the same options always give the same picture and sound.
-fn animate(options: Options) -> Animation uses markup.any_html {
+fn animate(options: Options, has_one_file: Bool) -> Animation uses markup.any_html {
   var play = random.stream(options.seed, 0), decor = random.stream(options.seed, 1)
   rhythms = choose_rhythms(options, edit play)
   plan = contest.schedule(rhythms, edit play)
+  if has_one_file { fail SameFile {} }
+  if options.wants_sound() { soundtrack.check_length(plan) }
+
   staged = contest.stage(plan, edit play)
-  recording = if options.wav is none { none } else { some(wav.encode(soundtrack.record(staged))) }
+  recording = if options.wants_sound() { some(wav.encode(soundtrack.record(staged))) } else { none }
   Animation {
     svg: picture.draw(staged, edit decor).xml(),
     wav: recording,
@@ -114,10 +137,12 @@ fn write(animation: Animation, options: Options) {
 
 fn main() -> u8 {
   options = cli.read<Options>("same-old-stain") catch e { return cli.report(e) }
-  animation = animate(options) catch e {
+  animation = animate(options, options.names_one_file()) catch e {
     return cli.report(cli.invalid("same-old-stain", match e {
       RhythmError(problem) => problem.message
       TooLarge(_) => "too large: workers times beats in the loop may be at most {size_limit}"
+      SameFile(_) => "the picture and the sound need different files"
+      TooLong(_) => "too long for sound: the loop may be at most {most_beats} beats"
     }))
   }
 

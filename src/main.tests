@@ -168,3 +168,38 @@ test "the sound stays if only the picture can't be saved" with scenarios {
     expect read_file_bytes("a.wav")?.size == 44 + 4 * 360_000
   })
 }
+
+const same_file = "the picture and the sound need different files"
+const too_long = "too long for sound: the loop may be at most 2400 beats"
+
+// These rhythms loop in 2,401 beats.
+fn just_too_long() -> Text { "-r {"L.R.LR.".repeat(343)} -r L.RL.R." }
+
+test "the picture and the sound can't share a file, however it's spelled" with scenarios {
+  with_tool(() => {
+    arguments = "-o a.svg --wav {each("a.svg", "./a.svg")}"
+    expect refusal(arguments) == same_file and read_file("a.svg") is none
+    write_file("a.svg", "kept")
+    expect refusal(arguments) == same_file and read_file("a.svg") == "kept"
+    expect refusal("-o missing/a -w missing/a") == same_file
+  })
+}
+
+test "a loop of over ten minutes can't have sound, but can be silent" with scenarios {
+  with_tool(() => {
+    write_file("a.wav", "kept")
+    expect refusal("{just_too_long()} -o a.svg --wav a.wav") == too_long
+    expect read_file("a.svg") is none and read_file("a.wav") == "kept"
+    expect run_command("{just_too_long()} -o a.svg") == CommandResult {}
+  })
+}
+
+test "the old refusals come first, and then the one about the files" with scenarios {
+  with_tool(() => {
+    patterns = [7, 11, 13, 17, 19].map(size => "LR".repeat(size / 2) + "L")
+    expect refusal("{rhythm_options(patterns)} --wav a.wav") == too_large
+    expect refusal("{rhythm_options(patterns)} -o a.svg --wav a.svg") == too_large
+    expect refusal("-r ... -o a.svg --wav a.svg") == "a rhythm needs at least one L or R"
+    expect refusal("{just_too_long()} -o a.svg --wav a.svg") == same_file
+  })
+}

@@ -1,7 +1,17 @@
 // Mixes one loop of the contest's sound. Its samples are the left and the right of each frame.
 import ./contest { Contest }
 import ./cues { Cue }
+import ./programme { Programme }
 import ./sound { Sound, frames_per_beat }
+
+// The longest loop that may have sound, which is ten minutes.
+pub const most_beats = 2400
+
+pub type TooLong {}
+
+pub fn check_length(programme: Programme) {
+  if programme.beats > most_beats { fail TooLong {} }
+}
 
 const samples_per_beat = 2 * frames_per_beat
 

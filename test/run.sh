@@ -34,3 +34,32 @@ for rivals in 58 1000000000000; do
   grep -q 'too large' err
   cmp printed.svg saved.svg
 done
+
+# The longest loop that may have sound is 2,400 beats.
+"$PROGRAM" -r "$(printf 'L.R.%.0s' $(seq 24))" -r "$(printf 'L.%.0s' $(seq 25))" -o a.svg --wav a.wav
+[ "$(wc -c < a.wav)" -eq $((44 + 2400 * 6000 * 4)) ]
+rm a.svg a.wav
+
+# Takes part of a message, and the arguments that should be refused with it at once.
+refuses() {
+  message=$1
+  shift
+  code=0
+  timeout 5 "$PROGRAM" "$@" > out 2> err || code=$?
+  [ "$code" = 2 ]
+  [ ! -s out ]
+  grep -q "$message" err
+  [ ! -e a.wav ]
+}
+
+# This cast would take a minute to route.
+slow="$(printf 'LR%.0s' $(seq 20000))$(printf '.%.0s' $(seq 10000))"
+refuses 'too long for sound' -r LR -r "$slow" --wav a.wav
+refuses 'different files' -r LR -r "$slow" --wav a.wav --out a.wav
+
+# A link or a full path doesn't make one file two, even before it exists.
+ln -s . here
+ln -s a.wav link.svg
+for picture in "$PWD/a.wav" here/a.wav link.svg; do
+  refuses 'different files' --wav a.wav --out "$picture"
+done
