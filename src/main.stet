@@ -19,6 +19,7 @@ data Options {
   seed: Int = 1,        // decides all that you don't
   out: cli.File?,       // where to save the SVG, which is otherwise printed
   wav: cli.File?,       // where to save one loop of the sound, as a WAV
+  sound: Bool,          // put the sound in the SVG, with a horn to click that turns it on and off
 } where rhythms.size <= (rivals?.count else rhythms.size), "there are more rhythms than rivals"
 
 type Rivals = Headcount where it.count >= 2, "a contest needs at least 2"
@@ -53,7 +54,7 @@ Options is cli.Cli {
   wav as "-w --wav PATH"
 }
 
-fn Options.wants_sound(self) -> Bool { @wav is not none }
+fn Options.wants_sound(self) -> Bool { @sound or @wav is not none }
 
 // The picture would be saved over the sound.
 type SameFile {}
@@ -118,8 +119,9 @@ fn animate(options: Options, has_one_file: Bool) -> Animation uses markup.any_ht
 
   staged = contest.stage(plan, edit play)
   recording = if options.wants_sound() { some(wav.encode(soundtrack.record(staged))) } else { none }
+  carried = if options.sound { recording } else { none }
   Animation {
-    svg: picture.draw(staged, edit decor).xml(),
+    svg: picture.draw(staged, carried, edit decor).xml(),
     wav: recording,
     warnings: shortfalls(staged),
   }

@@ -1,4 +1,5 @@
 // These tests run the real main on a simulated machine.
+import codec
 import server/scenarios { CommandResult, read_file, read_file_bytes, run_command, write_file }
 
 fn with_tool(scene: fn()) { scenarios.run(main, autostart: false, scene) }
@@ -189,6 +190,7 @@ test "a loop of over ten minutes can't have sound, but can be silent" with scena
   with_tool(() => {
     write_file("a.wav", "kept")
     expect refusal("{just_too_long()} -o a.svg --wav a.wav") == too_long
+    expect refusal("{just_too_long()} --sound") == too_long
     expect read_file("a.svg") is none and read_file("a.wav") == "kept"
     expect run_command("{just_too_long()} -o a.svg") == CommandResult {}
   })
@@ -201,5 +203,22 @@ test "the old refusals come first, and then the one about the files" with scenar
     expect refusal("{rhythm_options(patterns)} -o a.svg --wav a.svg") == too_large
     expect refusal("-r ... -o a.svg --wav a.svg") == "a rhythm needs at least one L or R"
     expect refusal("{just_too_long()} -o a.svg --wav a.svg") == same_file
+  })
+}
+
+test "with --sound, the same picture carries the same WAV" with scenarios {
+  with_tool(() => {
+    expect run_command("-r LR -r L... -o a.svg -w a.wav --sound")
+      == CommandResult { stderr: warning("1 (LR)", 12, 48) }
+    svg = run_command("-r LR -r L... --sound").stdout
+    expect read_file("a.svg") == svg
+
+    carried = svg.cut_text("data:audio/wav;base64,").1?.cut('<').0 else panic("it has sound")
+    expect codec.from_base64(carried) == read_file_bytes("a.wav")
+
+    silent = run_command("-r LR -r L... -w b.wav").stdout
+    expect read_file_bytes("b.wav") == read_file_bytes("a.wav")
+    expect silent == svg.cut_text("<g id='horn'").0 + "</svg>\n"
+    expect not ["horn", "audio", "<script"].any(word => silent.contains(word))
   })
 }

@@ -3,6 +3,7 @@ import markup
 import random
 import ./cast
 import ./contest { Contest }
+import ./horn
 import ./judge
 import ./layout
 import ./programme { is_within_limit }
@@ -13,7 +14,8 @@ import ./stains
 import ./toga
 import ./worker as figure
 
-pub fn draw(contest: Contest, edit rng: random.Rng) -> Html {
+// With a WAV, the picture carries it and has a horn to play it.
+pub fn draw(contest: Contest, wav: [u8]?, edit rng: random.Rng) -> Html {
   proved require rules.are_kept(contest) and contest.programme.has_one_turn_at_a_time()
   proved require is_within_limit(contest.programme.rhythms.size, contest.programme.beats)
 
@@ -37,6 +39,7 @@ pub fn draw(contest: Contest, edit rng: random.Rng) -> Html {
     spotless_togas.push("<g transform='translate({layout.tub_x(worker)} 0)'>{spotless}</g>")
   }
 
+  sound: Html = if wav is some(file) { horn.draw(rhythms.size, file) } else { "" }
   width = layout.width(rhythms.size)
   entries = List.filled_by(rhythms.size, at => "{characters[at].name} {rhythms[at].pattern()}")
   """
@@ -50,7 +53,7 @@ pub fn draw(contest: Contest, edit rng: random.Rng) -> Html {
     {spotless_togas}
     {stains.draw_old_stain(contest)}
     {judge.draw(contest.programme)}
-    </svg>
+    {sound}</svg>
 
     """
 }

@@ -3,6 +3,8 @@
 set -eu
 
 "$PROGRAM" --help | grep -q -- --rhythm
+"$PROGRAM" --help | grep -q -- --wav
+"$PROGRAM" --help | grep -q -- --sound
 
 "$PROGRAM" --seed 3 > printed.svg
 "$PROGRAM" --seed 3 --out saved.svg
@@ -36,8 +38,9 @@ for rivals in 58 1000000000000; do
 done
 
 # The longest loop that may have sound is 2,400 beats.
-"$PROGRAM" -r "$(printf 'L.R.%.0s' $(seq 24))" -r "$(printf 'L.%.0s' $(seq 25))" -o a.svg --wav a.wav
+"$PROGRAM" -r "$(printf 'L.R.%.0s' $(seq 24))" -r "$(printf 'L.%.0s' $(seq 25))" -o a.svg --wav a.wav --sound
 [ "$(wc -c < a.wav)" -eq $((44 + 2400 * 6000 * 4)) ]
+grep -o 'base64,[^<]*' a.svg | cut -d, -f2 | base64 -d | cmp - a.wav
 rm a.svg a.wav
 
 # Takes part of a message, and the arguments that should be refused with it at once.
