@@ -170,3 +170,11 @@ pub spec fn are_kept(contest: Contest) -> Bool {
     and judge_misses_all(contest)
     and old_stain_tours(contest)
 }
+
+// Whether anything may be heard on this beat: a stomp, the four beats after a last stomp, or the
+// two from a splat.
+pub spec fn may_sound(contest: Contest, beat: Int) -> Bool {
+  (any throw in throws_of(contest) { in_loop(throw.stomp, contest.programme.beats) == beat })
+    or (any turn in contest.programme.turns { turn.clean < beat <= turn.clean + 4 })
+    or (any turn in contest.programme.turns { turn.splat() <= beat < turn.splat() + 2 })
+}

@@ -8,6 +8,9 @@ const header_bytes = 44
 
 // The samples are the left and the right of each frame, and each has to fit in 16 bits.
 pub fn encode(samples: [i32]) -> List<u8> {
+  proved require every sample in samples { -32_768 <= sample <= 32_767 }
+  claim result.size == 44 + 2 * samples.size
+
   data_bytes = samples.size * sample_bytes
   var file = List<u8>()
   file.reserve(header_bytes + data_bytes)
