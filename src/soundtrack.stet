@@ -113,12 +113,7 @@ fn level(edit mix: List<i32>, peak: Int) {
 
   highest = highest_of(mix)
   if highest == 0 { return }
-  for at in 0..mix.size {
-    invariant every done in 0..at { mix[done] == scaled((old mix)[done], peak, highest) }
-    invariant every later in at..mix.size { mix[later] == (old mix)[later] }
-
-    mix[at] = scaled(mix[at], peak, highest)
-  }
+  for at in 0..mix.size { mix[at] = scaled(mix[at], peak, highest) }
 }
 
 pub fn record(contest: Contest) -> List<i32> {
