@@ -16,6 +16,8 @@ None.
 10. The numbers on standard error are what the picture really shows.
 11. What you hear is what you see: every stomp, flourish and splat sounds on its beat, and nothing else does.
 12. The sound loops with no gap or click, and never clips.
+13. With `--poster`, the first frame shows that worker flourishing his spotless toga, still or moving.
+14. A poster is the same contest, opened later: the same cast, wall, throws and length of loop, and the same lines about sitting out.
 
 ## Other rules
 - A worker stomps on every footfall of his rhythm, except from his last stomp until he has lowered his splatted toga, and except for those that he sits out.
@@ -33,6 +35,8 @@ None.
 - A rhythm may be in either case, and needs at least one footfall. `L` is the worker's own left, which is the viewer's right.
 - With more than 14 workers, the names repeat.
 - A viewer that doesn't animate shows the first frame.
+- `--poster` doesn't move the gold name plate. So the old stain may open in another tub, pass through the one with the plate, and be back where it opened after one loop.
+- A poster's sound opens on the same moment as its picture, which is halfway through a fanfare. The join falls in the silence before the last note, so the WAV starts with that note and ends with the others.
 - A thud dies away within its beat. A footfall that's sat out, or missed for a flourish, is silent.
 - Neighbors thud at least four semitones apart, and nobody below 290 Hz. A left foot is a semitone below the right. With more than six workers, the pitches repeat.
 - A fanfare starts on the beat after the last stomp and lasts four beats, so it's over by the splat. A splat lasts two.
@@ -40,5 +44,5 @@ None.
 - Each sound comes from its worker's place, and a splat from the worker whom it hits. Further right in the row is further right in the stereo, and everyone is in both channels.
 - The loudest sample is between half and nine tenths of full scale, and every splat peaks above every beat that has only thuds. So each thud is quieter in a larger cast.
 - The sound in a picture starts off. It joins at the picture's current moment, and stays within a tenth of a second of it. Where it can't play, the horn shows that it's off and the picture still moves.
-- The refusals come in this order: a wrong command line or rhythm, a picture that's too large, one file for both picture and sound, a loop that's too long for sound. None touches a file.
+- The refusals come in this order: a wrong command line or rhythm, a picture that's too large, one file for both picture and sound, a loop that's too long for sound, no such worker for the poster. None touches a file.
 - `-o` and `--wav` are also refused if they spell one file in two ways, as with `a` and `./a`, or reach it through a link.
