@@ -83,7 +83,8 @@ fn sandal(programme: Programme, side: Int) -> Html {
     <path d='M{side * 7 - 10} 0H{side * 7 + 20}M{side * 7 + 7} -9V0' stroke='#8a5a36' stroke-width='4'/>
     """
 
-  striding(programme, swing => [side * swing * 13, 0]).transform(:translate, foot)
+  stride = striding(programme, swing => [side * swing * 13, 0])
+  stride.transform(:translate, foot, ticks(programme.first_beat))
 }
 
 // A purple toga, a wax tablet, a laurel wreath and a nose to look down.
@@ -124,7 +125,7 @@ fn gaze(programme: Programme) -> Html {
     <path d='M30 -200L88 -318' stroke-width='3' stroke-dasharray='1 9'/>
     """
 
-  motion.shown_during(ticks(programme.beats), watches, beam)
+  motion.shown_during(ticks(programme.beats), watches, beam, ticks(programme.first_beat))
 }
 
 fn verdict(programme: Programme) -> Html {
@@ -134,16 +135,18 @@ fn verdict(programme: Programme) -> Html {
     <text y='-41' font-size='17' fill='{ink}'>SORDIDA.</text>
     """
 
-  motion.shown_during(ticks(programme.beats), spans, "<g transform='translate(104 26)'>{words}</g>")
+  bubble: Html = "<g transform='translate(104 26)'>{words}</g>"
+  motion.shown_during(ticks(programme.beats), spans, bubble, ticks(programme.first_beat))
 }
 
 pub fn draw(programme: Programme) -> Html {
-  waddle = striding(programme, swing => [3 * swing]).transform(:rotate, portrait())
+  lead = ticks(programme.first_beat)
+  waddle = striding(programme, swing => [3 * swing]).transform(:rotate, portrait(), lead)
   body: Html = "{gaze(programme)}{sandal(programme, -1)}{sandal(programme, 1)}{waddle}"
   figure: Html = """
     <ellipse rx='44' ry='7' fill='{ink}' opacity='.18'/>
-    <g stroke='{ink}' stroke-width='2'>{facing(programme).transform(:scale, body)}</g>{verdict(programme)}
+    <g stroke='{ink}' stroke-width='2'>{facing(programme).transform(:scale, body, lead)}</g>{verdict(programme)}
     """
 
-  "<g class='judge'>{position(programme).transform(:translate, figure)}</g>"
+  "<g class='judge'>{position(programme).transform(:translate, figure, lead)}</g>"
 }

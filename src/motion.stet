@@ -129,32 +129,34 @@ fn Track.animation(self, channel: Channel, lead: Int) -> Html {
   markup.any_html("{tag}/>")
 }
 
-// The functions below also write the first frame's pose, for viewers that don't animate.
+// In the functions below, `lead` is the tick of the track that the first frame shows. They also
+// write that pose, for viewers that don't animate.
 
 // Puts the content in a group that the track translates, rotates or scales.
-pub fn Track.transform(self, channel: Channel, content: Html, lead: Int = 0) -> Html {
+pub fn Track.transform(self, channel: Channel, content: Html, lead: Int) -> Html {
   require channel is :translate | :rotate | :scale
 
   pose = "{channel.name}({channel.format(@value_at(lead))})"
   "<g transform='{pose}'>{@animation(channel, lead)}{content}</g>"
 }
 
-pub fn Track.fade(self, content: Html) -> Html {
-  "<g opacity='{Channel.opacity.format(@value_at(0))}'>{@animation(:opacity, 0)}{content}</g>"
+pub fn Track.fade(self, content: Html, lead: Int) -> Html {
+  "<g opacity='{Channel.opacity.format(@value_at(lead))}'>{@animation(:opacity, lead)}{content}</g>"
 }
 
 // Draws a line through the track's points. It takes its stroke and fill from the group around it.
-pub fn Track.polyline(self) -> Html {
-  "<polyline points='{Channel.points.format(@value_at(0))}'>{@animation(:points, 0)}</polyline>"
+pub fn Track.polyline(self, lead: Int) -> Html {
+  pose = Channel.points.format(@value_at(lead))
+  "<polyline points='{pose}'>{@animation(:points, lead)}</polyline>"
 }
 
 // Shows the content only during these spans of ticks, which are in order.
-pub fn shown_during(period: Int, spans: [(Int, Int)], content: Html) -> Html {
+pub fn shown_during(period: Int, spans: [(Int, Int)], content: Html, lead: Int) -> Html {
   var track = Track(period, spans[0].0 - 1, [0])
   for (start, end) in spans {
     track.shift(start - 1, start, [100], :steady)
     track.shift(end - 1, end, [0], :steady)
   }
 
-  track.fade(content)
+  track.fade(content, lead)
 }

@@ -26,7 +26,7 @@ test quarters {
 }
 
 test "a track is written with its first pose and its closing key" {
-  expect there_and_back().transform(:translate, "<rect/>").text()
+  expect there_and_back().transform(:translate, "<rect/>", lead: 0).text()
     == "<g transform='translate(75 -15)'>"
       + "<animateTransform attributeName='transform' type='translate' dur='1s'"
       + " repeatCount='indefinite' begin='-0.25s' keyTimes='0.0000;0.1250;0.3750;1.0000'"
@@ -39,7 +39,15 @@ test "a lead runs the track ahead" {
   expect written.text().contains("translate(100 -20)") and written.text().contains("'-0.375s'")
 }
 
+test "and a line or a fade too" {
+  line = there_and_back().polyline(lead: 5).text()
+  expect line.contains("points='100 -20'") and line.contains("begin='-0.375s'")
+
+  shown = shown_during(100, [(11, 20)], "", lead: 15).text()
+  expect shown.contains("opacity='1'") and shown.contains("begin='-0.125s'")
+}
+
 test "content is hidden outside its spans" {
-  written = shown_during(100, [(11, 20)], "")
+  written = shown_during(100, [(11, 20)], "", lead: 0)
   expect written.text().contains("opacity='0'") and written.text().contains("values='0;1;1;0;0'")
 }

@@ -30,7 +30,7 @@ pub fn draw(contest: Contest, wav: [u8]?, edit rng: random.Rng) -> Html {
     bays.push("""
       <g class='bay' transform='translate({layout.tub_x(worker)} 0)'>{scenery.tub_back()}
       {scenery.tub_front(character.name, is_home: worker == contest.home())}
-      {score.draw(rhythms[worker], character.tunic)}
+      {score.draw(rhythms[worker], character.tunic, contest.programme.first_beat)}
       {figure.draw(contest.programme, worker, character, feet[worker])}
       {toga.draw(contest.programme, worker, character.gloat)}</g>
       """)

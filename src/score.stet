@@ -20,7 +20,7 @@ fn marker(steps: Int) -> Track {
 }
 
 // Draws around x = 0.
-pub fn draw(rhythm: Rhythm, color: Str) -> Html {
+pub fn draw(rhythm: Rhythm, color: Str, first_beat: Int) -> Html {
   var cells = List<Html>()
   for step, letter in rhythm.pattern().char_list() {
     x = step * cell
@@ -38,7 +38,7 @@ pub fn draw(rhythm: Rhythm, color: Str) -> Html {
   pointer: Html = "<path d='M9 18L15 27H3Z' fill='{gold}'/>"
   """
     <g transform='translate(0 638) scale({scale}) translate({-width / 2} 0)' font-size='12' stroke='{ink}'>
-    {cells}{marker(rhythm.steps.size).transform(:translate, pointer)}</g>
+    {cells}{marker(rhythm.steps.size).transform(:translate, pointer, ticks(first_beat))}</g>
     """
 }
 

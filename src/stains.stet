@@ -180,10 +180,11 @@ fn tile(dirt: Dirt) -> Html {
 // The old stain is larger, has a gold edge, and trails sparks.
 pub fn draw_old_stain(contest: Contest) -> Html {
   route = Route.of(contest.programme, contest.old_stain, _ => (0, 0))
+  lead = ticks(contest.programme.first_beat)
   var sparks = List<Html>()
   for behind in reverse 1..=6 {
     spark: Html = "<circle r='{8 - behind}' fill='{gold}' stroke='#fff'/>"
-    sparks.push(route.carry(spark, lead: -behind))
+    sparks.push(route.carry(spark, lead - behind))
   }
 
   stain: Html = """
@@ -192,7 +193,7 @@ pub fn draw_old_stain(contest: Contest) -> Html {
     <path d='M-6 0V-6H0' fill='none' stroke='#fff' stroke-width='2' opacity='.55'/></g>
     """
 
-  "{sparks}{route.carry(stain, lead: 0)}"
+  "{sparks}{route.carry(stain, lead)}"
 }
 
 pub fn draw_others(contest: Contest) -> Html {
@@ -205,7 +206,8 @@ pub fn draw_others(contest: Contest) -> Html {
     })
 
     for loop_index in 0..circuit.loops {
-      tiles.push(route.carry(tile(circuit.dirt), lead: ticks(loop_index * programme.beats)))
+      lead = ticks(programme.first_beat + loop_index * programme.beats)
+      tiles.push(route.carry(tile(circuit.dirt), lead))
     }
   }
 

@@ -91,9 +91,10 @@ fn sparkle(programme: Programme, worker: Int, place: (Int, Int), phase: Int) -> 
     twinkle.move(ticks(turn.splat()), [0])
   }
 
+  lead = ticks(programme.first_beat)
   star: Html = "<path d='M0 -12Q2 -2 12 0Q2 2 0 12Q-2 2 -12 0Q-2 -2 0 -12Z'/>"
   """
-    <g transform='translate({place.0} {place.1})' fill='{gold}' stroke='#fff'>{twinkle.transform(:scale, star)}</g>
+    <g transform='translate({place.0} {place.1})' fill='{gold}' stroke='#fff'>{twinkle.transform(:scale, star, lead)}</g>
     """
 }
 
@@ -107,9 +108,10 @@ fn splat() -> Html {
 
 // The cloth, with its stripe and its folds.
 fn fabric(programme: Programme, worker: Int, class: Str) -> Html {
+  lead = ticks(programme.first_beat)
   """
-    <g class='{class}' fill='#fff' stroke='{ink}' stroke-width='2'>{rippling(programme, worker, cloth).polyline()}</g>
-    <g fill='none' stroke='{purple}' stroke-width='5'>{rippling(programme, worker, stripe).polyline()}</g>
+    <g class='{class}' fill='#fff' stroke='{ink}' stroke-width='2'>{rippling(programme, worker, cloth).polyline(lead)}</g>
+    <g fill='none' stroke='{purple}' stroke-width='5'>{rippling(programme, worker, stripe).polyline(lead)}</g>
     <path d='M-52 524Q-58 548 -54 572M-22 526Q-26 548 -22 570M22 526Q28 548 24 570M52 524Q58 548 54 572' fill='none' stroke='#e3e6ef' stroke-width='3'/>
     """
 }
@@ -117,24 +119,26 @@ fn fabric(programme: Programme, worker: Int, class: Str) -> Html {
 // Draws around x = 0.
 pub fn draw(programme: Programme, worker: Int, gloat: Gloat) -> Html {
   period = ticks(programme.beats)
+  lead = ticks(programme.first_beat)
   turns = programme.turns_of(worker)
   splatted = turns.map(turn => (ticks(turn.splat()) + 1, ticks(turn.splat() + 3)))
   stars = List.filled_by(stars_beside.size, at => sparkle(programme, worker, stars_beside[at], at))
   content: Html = """
     {fabric(programme, worker, class: "toga")}{stars}
-    {motion.shown_during(period, splatted, splat())}
+    {motion.shown_during(period, splatted, splat(), lead)}
     """
 
-  carriage(programme, worker, gloat).transform(:translate, content)
+  carriage(programme, worker, gloat).transform(:translate, content, lead)
 }
 
 // Draws the cloth again, to go in front of the tiles from when it leaves the tub until its splat.
 // It hides what's behind it, so nothing in it may reach beyond the cloth. Draws around x = 0.
 pub fn draw_spotless(programme: Programme, worker: Int, gloat: Gloat) -> Html {
+  lead = ticks(programme.first_beat)
   turns = programme.turns_of(worker)
   held_up = turns.map(turn => (ticks(turn.clean) + grab_ticks, ticks(turn.splat()) + 1))
   star = sparkle(programme, worker, star_on_cloth, phase: 1)
   content: Html = "{fabric(programme, worker, class: "spotless")}{star}"
-  shown = motion.shown_during(ticks(programme.beats), held_up, content)
-  carriage(programme, worker, gloat).transform(:translate, shown)
+  shown = motion.shown_during(ticks(programme.beats), held_up, content, lead)
+  carriage(programme, worker, gloat).transform(:translate, shown, lead)
 }

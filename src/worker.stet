@@ -94,8 +94,8 @@ fn arm(programme: Programme, worker: Int, gloat: Gloat, side: Int) -> Track {
 }
 
 // Draws the limb twice, so that it has an outline.
-fn limb(track: Track, skin: Str, width: Int) -> Html {
-  line = track.polyline()
+fn limb(track: Track, skin: Str, width: Int, lead: Int) -> Html {
+  line = track.polyline(lead)
   """
     <g fill='none' stroke='{ink}' stroke-width='{width + 4}'>{line}</g>
     <g fill='none' stroke='{skin}' stroke-width='{width}'>{line}</g>
@@ -103,7 +103,7 @@ fn limb(track: Track, skin: Str, width: Int) -> Html {
 }
 
 // The body rises and leans away from each lifted foot, and drops with the stomp.
-fn swagger(feet: [Foot?], body: Html) -> Html {
+fn swagger(feet: [Foot?], body: Html, lead: Int) -> Html {
   start = 2 - lift_ticks
   var bob = Track(ticks(feet.size), start, [0, 0])
   var lean = Track(ticks(feet.size), start, [0, 0, hips])
@@ -117,10 +117,10 @@ fn swagger(feet: [Foot?], body: Html) -> Html {
     lean.move(now + 1, [0, 0, hips])
   }
 
-  bob.transform(:translate, lean.transform(:rotate, body))
+  bob.transform(:translate, lean.transform(:rotate, body, lead), lead)
 }
 
-fn splash(feet: [Foot?], foot: Foot) -> Html {
+fn splash(feet: [Foot?], foot: Foot, lead: Int) -> Html {
   var burst = Track(ticks(feet.size), 0, [0])
   for beat, stomping in feet {
     if stomping != foot { continue }
@@ -130,7 +130,7 @@ fn splash(feet: [Foot?], foot: Foot) -> Html {
 
   drops: Html = "<path d='M-24 -16L-31 -24M24 -20L30 -31M38 -12L50 -20M44 -2L55 -4'/>"
   """
-    <g transform='translate({layout.foot_x(foot)} {rim}) scale({side_of(foot)} 1)' stroke='#3fa9cf' stroke-width='5'>{burst.transform(:scale, drops)}</g>
+    <g transform='translate({layout.foot_x(foot)} {rim}) scale({side_of(foot)} 1)' stroke='#3fa9cf' stroke-width='5'>{burst.transform(:scale, drops, lead)}</g>
     """
 }
 
@@ -177,6 +177,7 @@ fn gaps(period: Int, spans: [(Int, Int)]) -> List<(Int, Int)> {
 fn face(programme: Programme, worker: Int) -> Html {
   turns = programme.turns_of(worker)
   period = ticks(programme.beats)
+  lead = ticks(programme.first_beat)
   side = if worker == 0 { 1 } else { -1 }
   working: Html = """
     <path d='M-16 -9L-5 -6M16 -9L5 -6M-7 15Q0 12 8 14'/><path d='M-10 -1V1M10 -1V1' stroke-width='5'/>
@@ -203,22 +204,23 @@ fn face(programme: Programme, worker: Int) -> Html {
     .map(turn => (ticks(turn.toss), ticks(turn.lowers() + 1)))
   works = gaps(period, (beams + gapes + smirks).sorted()).filter(((start, end)) => start < end)
   Html.join([
-    motion.shown_during(period, works, working),
-    motion.shown_during(period, beams, beaming),
-    motion.shown_during(period, gapes, aghast),
-    motion.shown_during(period, smirks, smirking),
+    motion.shown_during(period, works, working, lead),
+    motion.shown_during(period, beams, beaming, lead),
+    motion.shown_during(period, gapes, aghast, lead),
+    motion.shown_during(period, smirks, smirking, lead),
   ])
 }
 
 pub fn draw(programme: Programme, worker: Int, character: Character, feet: [Foot?]) -> Html {
+  lead = ticks(programme.first_beat)
   var legs = List<Html>(), arms = List<Html>()
   for foot in Foot.all {
-    leg_limb = limb(leg(programme, worker, feet, foot), character.skin, width: 14)
-    legs.push("{splash(feet, foot)}<g class='leg {foot.name}'>{leg_limb}</g>")
+    leg_limb = limb(leg(programme, worker, feet, foot), character.skin, width: 14, lead)
+    legs.push("{splash(feet, foot, lead)}<g class='leg {foot.name}'>{leg_limb}</g>")
     arm_track = arm(programme, worker, character.gloat, side_of(foot))
-    arms.push(limb(arm_track, character.skin, width: 11))
+    arms.push(limb(arm_track, character.skin, width: 11, lead))
   }
 
   body: Html = "{arms}{tunic(character)}{head(character, face(programme, worker))}"
-  "{legs}{swagger(feet, body)}"
+  "{legs}{swagger(feet, body, lead)}"
 }
