@@ -5,8 +5,9 @@ fn peak(levels: [F64]) -> F64 {
 }
 
 test "each sound starts from silence within 5 milliseconds, and fades to silence" {
+  worker = each(0..7)
   for sound in every_sound() {
-    waveform = sound.waveform(each(0..7))
+    waveform = sound.waveform(worker)
     full = peak(waveform)
     expect waveform.size == sound.beats() * 6000
     expect waveform[0] == 0.0 and peak(waveform[..4]) < 0.1 * full
