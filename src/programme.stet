@@ -48,8 +48,8 @@ pub fn Turn.decoy(self) -> Int {
   if @rival < @worker { @worker - 1 } else { @worker + 1 }
 }
 
-// The turns are in order, and none runs over the end of the loop. The picture opens on
-// `first_beat`, but all times are counted from beat 0 whatever that is.
+// The turns are in order, and none runs over the end of the loop. The picture and the sound open
+// on `first_beat`, but all times are counted from beat 0 whatever that is.
 pub data Programme { rhythms: List<Rhythm>, beats: Int, turns: List<Turn>, first_beat: Int = 0 }
 
 // The workers times the beats in the loop would be over the limit.

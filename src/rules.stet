@@ -171,6 +171,11 @@ pub spec fn are_kept(contest: Contest) -> Bool {
     and old_stain_tours(contest)
 }
 
+// Returns the beat of the loop that the picture shows this many beats after it opens.
+pub spec fn shown_at(programme: Programme, elapsed: Int) -> Int {
+  in_loop(programme.first_beat + elapsed, programme.beats)
+}
+
 // Whether anything may be heard on this beat: a stomp, the four beats after a last stomp, or the
 // two from a splat.
 pub spec fn may_sound(contest: Contest, beat: Int) -> Bool {

@@ -116,10 +116,13 @@ fn level(edit mix: List<i32>, peak: Int) {
   for at in 0..mix.size { mix[at] = scaled(mix[at], peak, highest) }
 }
 
+// The sound starts on the same beat as the picture.
 pub fn record(contest: Contest) -> List<i32> {
   proved require contest.programme.beats <= 2400
   claim result.size == contest.programme.beats * 6000 * 2
-  claim every at, sample in result { sample == 0 or rules.may_sound(contest, at / 12_000) }
+  claim every at, sample in result {
+    sample == 0 or rules.may_sound(contest, rules.shown_at(contest.programme, at / 12_000))
+  }
 
   // The loudest sample is from half to nine tenths of full scale, if there's any sound at all.
   claim every sample in result { -29_490 <= sample <= 29_490 }
@@ -133,5 +136,6 @@ pub fn record(contest: Contest) -> List<i32> {
   play(edit mix, cues.of_flourishes(contest.programme), workers, fanfare_peak)
   play(edit mix, cues.of_splats(contest.programme), workers, splat_peak)
   level(edit mix, loudest)
+  mix.rotate_left(contest.programme.first_beat * samples_per_beat)
   mix
 }

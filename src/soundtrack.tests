@@ -36,3 +36,10 @@ test "each sound comes from its worker's place, and is in both channels" {
     rightness = F64(right) / F64(left)
   }
 }
+
+test "a later first beat starts the same sound that far in" {
+  var contest = contest_of(rhythms_of("L.R. LR.."))
+  usual = record(contest)
+  contest.programme.first_beat = 37
+  expect record(contest) == usual[37 * 12_000..] + usual[..37 * 12_000]
+}
