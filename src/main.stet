@@ -5,7 +5,7 @@ import markup
 import random
 import ./contest { Contest }
 import ./picture
-import ./programme { TooLarge, size_limit }
+import ./programme { NoSuchWorker, TooLarge, size_limit }
 import ./rhythm { Rhythm, RhythmError }
 import ./soundtrack { TooLong, most_beats }
 import ./tally
@@ -17,12 +17,14 @@ data Options {
   rivals: Rivals?,      // how many workers (default: one for each rhythm, or else 3 to 5)
   rhythms: List<Text>,  // the next worker's rhythm, such as L.R. (left, rest, right, rest)
   seed: Int = 1,        // decides all that you don't
+  poster: Poster?,      // open on the flourish of worker N, counted from 1 on the left
   out: cli.File?,       // where to save the SVG, which is otherwise printed
   wav: cli.File?,       // where to save one loop of the sound, as a WAV
   sound: Bool,          // put the sound in the SVG, with a horn to click that turns it on and off
 } where rhythms.size <= (rivals?.count else rhythms.size), "there are more rhythms than rivals"
 
 type Rivals = Headcount where it.count >= 2, "a contest needs at least 2"
+type Poster = Headcount where it.count >= 1, "the workers are counted from 1"
 
 // A number with too many digits for an Int is read as the nearest Int, so that it's refused for the
 // same reason as that would be.
@@ -50,6 +52,7 @@ Options is cli.Cli {
   rivals as "-n --rivals N",
   rhythms as "-r --rhythm PATTERN",
   seed as "-s --seed",
+  poster as "-p --poster N",
   out as "-o --out",
   wav as "-w --wav PATH"
 }
@@ -113,9 +116,10 @@ data Animation { svg: Text, wav: List<u8>?, warnings: List<Text> }
 fn animate(options: Options, has_one_file: Bool) -> Animation uses markup.any_html {
   var play = random.stream(options.seed, 0), decor = random.stream(options.seed, 1)
   rhythms = choose_rhythms(options, edit play)
-  plan = contest.schedule(rhythms, edit play)
+  var plan = contest.schedule(rhythms, edit play)
   if has_one_file { fail SameFile {} }
   if options.wants_sound() { soundtrack.check_length(plan) }
+  if options.poster is some(poster) { plan.open_on(worker: poster.count - 1) }
 
   staged = contest.stage(plan, edit play)
   recording = if options.wants_sound() { some(wav.encode(soundtrack.record(staged))) } else { none }
@@ -145,6 +149,7 @@ fn main() -> u8 {
       TooLarge(_) => "too large: workers times beats in the loop may be at most {size_limit}"
       SameFile(_) => "the picture and the sound need different files"
       TooLong(_) => "too long for sound: the loop may be at most {most_beats} beats"
+      NoSuchWorker(cast) => "no such worker for the poster: there are only {cast.workers}"
     }))
   }
 

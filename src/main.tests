@@ -222,3 +222,68 @@ test "with --sound, the same picture carries the same WAV" with scenarios {
     expect not ["horn", "audio", "<script"].any(word => silent.contains(word))
   })
 }
+
+// Returns the loop's length, and when its beat 0 was. The first thing that's scaled is a splash,
+// whose motion starts on that beat.
+fn timing(svg: Str) -> (Str, Str) {
+  (_, some(splash)) = svg.cut_text("type='scale' ") else panic("there's a splash")
+  [_, length, _, _, _, begin, ..] = splash.cut('>').0.split('\'').list() else panic("it's timed")
+  (length, begin)
+}
+
+test "a poster opens three beats after that worker's last stomp, in his first turn" with scenarios {
+  with_tool(() => {
+    expect timing(run_command("-r L.R. -r LR..").stdout) == ("15s", "0s")
+    expect timing(run_command("-r L.R. -r LR.. --poster 1").stdout) == ("15s", "-9.25s")
+    expect timing(run_command("-r L.R. -r LR.. --poster 2").stdout) == ("15s", "-1.75s")
+    expect timing(run_command("-r LRLLRRR -r RLLRRLRLRLR -r LRL -p 3").stdout)
+      == ("57.75s", "-20.75s")
+  })
+}
+
+test "a poster is saved with the same lines about sitting out" with scenarios {
+  with_tool(() => {
+    expect run_command("-r L.R. -r LR.. --poster 1 -o a.svg") == CommandResult {}
+    expect run_command("-p 5 -o a.svg") == CommandResult {}
+    expect run_command("-r LRLLRRR -r RLLRRLRLRLR -r LRL -p 3 -o a.svg") == CommandResult {}
+    expect run_command("-r LR -r L... --poster 2 -o a.svg")
+      == CommandResult { stderr: warning("1 (LR)", 12, 48) }
+  })
+}
+
+test "a poster's worker is a whole number from 1" with scenarios {
+  with_tool(() => {
+    for number in ["0", "-1", "-999999999999999999999999999999"] {
+      expect refusal("-n 3 -p {number}") == "--poster: the workers are counted from 1"
+    }
+
+    for word in ["1.5", "first", "999999999999999999999999999999.5"] {
+      expect refusal("-n 3 -p {word}") == "--poster has to be an integer"
+    }
+  })
+}
+
+fn no_such_worker(workers: Int) -> Text {
+  "no such worker for the poster: there are only {workers}"
+}
+
+test "a poster of a worker who isn't there is refused, and touches no file" with scenarios {
+  with_tool(() => {
+    expect refusal("-n 3 --poster 4") == no_such_worker(3)
+    expect refusal("-r LR -p {"9".repeat(30)}") == no_such_worker(2)
+    expect refusal("-p 6 -o a.svg") == no_such_worker(5) and read_file("a.svg") is none
+
+    write_file("a.svg", "kept")
+    expect refusal("-r LR -r L... -p 3 -o a.svg -w a.wav") == no_such_worker(2)
+    expect read_file("a.svg") == "kept" and read_file("a.wav") is none
+  })
+}
+
+test "but every other refusal comes first" with scenarios {
+  with_tool(() => {
+    expect refusal("-r ... -p 3") == "a rhythm needs at least one L or R"
+    expect refusal("-n 58 --poster 59") == too_large
+    expect refusal("-p 6 -o a.svg -w a.svg") == same_file
+    expect refusal("{just_too_long()} -p 3 --sound") == too_long
+  })
+}

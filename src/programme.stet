@@ -16,8 +16,12 @@ const reply_after = 5
 // The judge turns away this long before a toga comes clean.
 const glance = 1
 
-// A turn starts a little way into its share of the loop, so that the first frame is of stomping.
+// A turn starts a little way into its share of the loop, so that beat 0 is of stomping.
 const lead_in = 3
+
+// A poster opens this long after a last stomp. That's between two notes of the fanfare, so the join
+// doesn't click.
+const poster_after = 3
 
 // A turn's share of the loop, apart from waiting for footfalls. What's left after the splat is the
 // judge's time to frown and walk on.
@@ -68,6 +72,18 @@ pub fn Programme.flourish_at(self, worker: Int, beat: Int) -> Turn? {
   now = @wrap(beat)
   turn = try @turns.first_where(each => each.worker == worker and each.clean < now <= each.lowers())
   Turn { ..turn, clean: turn.clean + beat - now, toss: turn.toss + beat - now }
+}
+
+// The cast has only this many.
+pub data NoSuchWorker { workers: Int }
+
+// Opens the loop on this worker's first flourish.
+pub fn Programme.open_on(edit self, worker: Int) {
+  require worker >= 0
+
+  if worker >= @rhythms.size { fail NoSuchWorker { workers: @rhythms.size } }
+  turn = @turns.first_where(each => each.worker == worker) else panic("everyone has a turn")
+  @first_beat = turn.clean + poster_after
 }
 
 // The turns go out along every other tub and back along the rest, so that neither the old stain

@@ -71,7 +71,7 @@ fn thud(frames: Int, pitch: F64, edit hiss: Hiss) -> List<F64> {
 // A note of the fanfare, in semitones above the worker's own and in seconds.
 data Note { semitones_up: Int, start: F64, length: F64 }
 
-// Ta-ta-ta, ta-taaa.
+// Ta-ta-ta, ta-taaa. A poster's join comes half a second in, so no note may be held across that.
 const tune: List<Note> = [
   Note { semitones_up: 0, start: 0.0, length: 0.075 },
   Note { semitones_up: 0, start: 0.083, length: 0.075 },

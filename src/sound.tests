@@ -45,3 +45,9 @@ test "neighbors thud at clearly different pitches, and a left foot is a little l
     expect [left, right].all(own => 100 * max(own, theirs) > 124 * min(own, theirs))
   }
 }
+
+test "a fanfare is silent two beats in, where a poster's join cuts it" {
+  waveform = Sound.fanfare.waveform(each(0..7))
+  expect peak(waveform[11_880..=12_000]) == 0.0
+  expect peak(waveform[12_000..12_004]) < 0.1 * peak(waveform)
+}

@@ -5,6 +5,7 @@ set -eu
 "$PROGRAM" --help | grep -q -- --rhythm
 "$PROGRAM" --help | grep -q -- --wav
 "$PROGRAM" --help | grep -q -- --sound
+"$PROGRAM" --help | grep -q -- --poster
 
 "$PROGRAM" --seed 3 > printed.svg
 "$PROGRAM" --seed 3 --out saved.svg
@@ -24,6 +25,8 @@ code=0
 # These are far more workers than a screen can show, and as many as the limit allows.
 "$PROGRAM" --rivals 57 --out crowd.svg
 [ "$(grep -c "class='bay'" crowd.svg)" = 57 ]
+"$PROGRAM" --rivals 57 --poster 57 --out poster.svg
+[ "$(grep -c "class='bay'" poster.svg)" = 57 ]
 "$PROGRAM" $(yes -- '-r L.......' | head -50) --out crowd.svg
 [ "$(grep -c "class='bay'" crowd.svg)" = 50 ]
 
@@ -59,6 +62,7 @@ refuses() {
 slow="$(printf 'LR%.0s' $(seq 20000))$(printf '.%.0s' $(seq 10000))"
 refuses 'too long for sound' -r LR -r "$slow" --wav a.wav
 refuses 'different files' -r LR -r "$slow" --wav a.wav --out a.wav
+refuses 'no such worker' -r LR -r "$slow" --poster 3
 
 # A link or a full path doesn't make one file two, even before it exists.
 ln -s . here
