@@ -251,6 +251,17 @@ test "a poster is saved with the same lines about sitting out" with scenarios {
   })
 }
 
+test "a poster carries its own sound, which opens when it does" with scenarios {
+  with_tool(() => {
+    expect run_command("-r L.R. -r LR.. -o a.svg -w a.wav") == CommandResult {}
+    usual = read_file_bytes("a.wav") else panic("it was saved")
+    svg = run_command("-r L.R. -r LR.. -p 1 --sound").stdout
+    carried = svg.cut_text("data:audio/wav;base64,").1?.cut('<').0 else panic("it has sound")
+    cut = 44 + 4 * 222_000  // 9.25 seconds
+    expect codec.from_base64(carried) == usual[..44] + usual[cut..] + usual[44..cut]
+  })
+}
+
 test "a poster's worker is a whole number from 1" with scenarios {
   with_tool(() => {
     for number in ["0", "-1", "-999999999999999999999999999999"] {

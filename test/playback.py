@@ -21,6 +21,7 @@ GOLD = "#f2b632"
 REACH = 3  # tubs
 LONGEST_FLIGHT, SPLAT_ALONE, RESUME_AFTER = 20, 2, 7  # beats
 FANFARE_BEATS, SPLAT_BEATS = 4, 2
+POSTER_AFTER = 3  # beats
 FRAMES_PER_SECOND, FRAMES_PER_BEAT, FULL_SCALE = 24_000, 6000, 32_768
 SVG = "{http://www.w3.org/2000/svg}"
 
@@ -529,6 +530,39 @@ def check_sound(picture, heard):
         assert next_ratio < 1.05 * ratio if worker == next_worker else next_ratio > 1.2 * ratio, "a sound is misplaced"
 
 
+def check_opens_on_flourish(poster, worker):
+    assert poster.raised(worker, 0) > 250, "the toga isn't overhead"
+    assert poster.stains(0)[worker] == 0 and not poster.seen_against(worker, 0), "the toga isn't spotless"
+    assert not poster.is_seen(worker, 0), "the judge is looking"
+
+
+def check_opened_later(poster, picture, first):
+    """The two differ only in their still poses, and in that each motion is `first` beats ahead."""
+    assert poster.warnings == picture.warnings
+    for ours, theirs in zip(poster.depth, picture.depth, strict=True):
+        timed = {"begin"}
+        if theirs in picture.animations:
+            ahead, usual = poster.animations[ours], picture.animations[theirs]
+            lag = math.remainder(ahead.begin + first * BEAT - usual.begin, usual.period)
+            assert abs(lag) < 1e-6, "a motion opens at the wrong time"
+            timed.add(usual.attribute)
+        changed = {name for name, _ in ours.attrib.items() ^ theirs.attrib.items()}
+        assert (ours.tag, ours.text) == (theirs.tag, theirs.text) and changed <= timed, "it's another contest"
+
+
+def check_posters(picture, heard, arguments):
+    for worker in range(len(picture.togas)):
+        splat = min(throw.end for throw in picture.throws(picture.old_stain) if throw.target == worker)
+        first = picture.last_stomp(worker, splat) + POSTER_AFTER
+        command = f"{arguments} --poster {worker + 1}"
+        poster, poster_heard = Picture(command), listen(command)
+        check_opens_on_flourish(poster, worker)
+        check_still_pose(poster)
+        check_opened_later(poster, picture, first)
+        assert poster_heard == heard[first:] + heard[:first], "the sound doesn't open with the picture"
+        assert peak(poster_heard[0][:2]) == peak(poster_heard[-1][-2:]) == 0, "the join clicks"
+
+
 def check_own_last_tile():
     """Nine seconds in, the tile of PRIMUS's last stomp is rising with his spotless toga."""
     picture, beat = Picture("-n 4 -s 234"), 9 / BEAT
@@ -568,7 +602,9 @@ for arguments, rounds in [
     check_faces(picture)
     check_join(picture)
     check_still_pose(picture)
-    check_sound(picture, listen(arguments))
+    heard = listen(arguments)
+    check_sound(picture, heard)
+    check_posters(picture, heard, arguments)
 
 # Which tiles cross a toga, and how it's waved, change with the seed.
 for seed in range(10, 30):
