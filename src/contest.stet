@@ -19,7 +19,7 @@ pub fn Contest.throws(self) -> List<Throw> {
   @circuits().flat_map(circuit => circuit.throws)
 }
 
-// The worker whose tub the old stain starts and ends in.
+// The worker whose tub the old stain is in at beat 0, whichever beat the picture opens on.
 pub fn Contest.home(self) -> Int { @old_stain.throws[0].from }
 
 pub type Foul =
@@ -34,6 +34,7 @@ pub type Foul =
 // Plans the loop and its turns. That's quick, whereas staging them can take a minute.
 pub fn schedule(take rhythms: List<Rhythm>, edit rng: random.Rng) -> Programme {
   claim if succeeds { result.rhythms == old rhythms }
+  claim if succeeds { result.first_beat == 0 }
   claim if succeeds { programme.is_within_limit(result.rhythms.size, result.beats) }
   claim if succeeds {
     result.has_one_turn_at_a_time() and result.passes_the_stain_on()

@@ -7,6 +7,7 @@ import ./contest { Contest }
 import ./picture
 import ./programme { NoSuchWorker, TooLarge, size_limit }
 import ./rhythm { Rhythm, RhythmError }
+import ./rules
 import ./soundtrack { TooLong, most_beats }
 import ./tally
 import ./wav
@@ -114,6 +115,14 @@ data Animation { svg: Text, wav: List<u8>?, warnings: List<Text> }
 // The decor has its own stream, so that a change of rhythm doesn't redecorate the laundry. With
 // no clock or Random to use, the same options always give the same picture and sound.
 fn animate(options: Options, has_one_file: Bool) -> Animation uses markup.any_html {
+  claim before picture.draw(drawn, _, _) {
+    match options.poster {
+      some(poster) => drawn.programme.opens_on_first_turn_of(poster.count - 1)
+        and rules.opens_on_flourish(drawn, poster.count - 1)
+      none => drawn.programme.first_beat == 0
+    }
+  }
+
   var play = random.stream(options.seed, 0), decor = random.stream(options.seed, 1)
   rhythms = choose_rhythms(options, edit play)
   var plan = contest.schedule(rhythms, edit play)

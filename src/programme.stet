@@ -74,12 +74,24 @@ pub fn Programme.flourish_at(self, worker: Int, beat: Int) -> Turn? {
   Turn { ..turn, clean: turn.clean + beat - now, toss: turn.toss + beat - now }
 }
 
+// Whether the first beat is three after the last stomp of this worker's earliest turn.
+pub spec fn Programme.opens_on_first_turn_of(self, worker: Int) -> Bool {
+  (any turn in @turns { turn.worker == worker and @first_beat == turn.clean + 3 })
+    and every turn in @turns {
+      if turn.worker == worker { @first_beat <= turn.clean + 3 }
+    }
+}
+
 // The cast has only this many.
 pub data NoSuchWorker { workers: Int }
 
 // Opens the loop on this worker's first flourish.
 pub fn Programme.open_on(edit self, worker: Int) {
   require worker >= 0
+  proved require @has_one_turn_at_a_time()
+  claim succeeds == (worker < @rhythms.size)
+  claim @rhythms == old @rhythms and @beats == old @beats and @turns == old @turns
+  claim if succeeds { @opens_on_first_turn_of(worker) }
 
   if worker >= @rhythms.size { fail NoSuchWorker { workers: @rhythms.size } }
   turn = @turns.first_where(each => each.worker == worker) else panic("everyone has a turn")
@@ -302,6 +314,7 @@ pub fn check_crowd(workers: Int) {
 pub fn plan(take rhythms: List<Rhythm>, opening: Int) -> Programme {
   require rhythms.size >= 2, 0 <= opening < rhythms.size
   claim if succeeds { result.rhythms == old rhythms }
+  claim if succeeds { result.first_beat == 0 }
   claim if succeeds { is_within_limit(result.rhythms.size, result.beats) }
 
   // A cast is only refused if no loop within the limit would do.

@@ -176,6 +176,14 @@ pub spec fn shown_at(programme: Programme, elapsed: Int) -> Int {
   in_loop(programme.first_beat + elapsed, programme.beats)
 }
 
+// The picture opens with this worker's toga spotless and out of his tub, behind the judge's back.
+pub spec fn opens_on_flourish(contest: Contest, worker: Int) -> Bool {
+  beat = contest.programme.first_beat
+  is_spotless(contest, worker, beat)
+    and is_flourishing(contest.programme.turns, worker, beat)
+    and any turn in contest.programme.turns { is_behind_judge(turn, worker, beat) }
+}
+
 // Whether anything may be heard on this beat: a stomp, the four beats after a last stomp, or the
 // two from a splat.
 pub spec fn may_sound(contest: Contest, beat: Int) -> Bool {
