@@ -5,14 +5,13 @@ It knows nothing of the picture's script. It taps whatever is sent to the speake
 in the WAV.
 """
 import array
-import json
 import os
 import pathlib
-import shutil
 import subprocess
-import sys
 import time
 import wave
+
+from chromium import Browser, wait_until
 
 RATE = 24_000  # frames a second
 MOST_LAG = 0.1  # seconds
@@ -39,69 +38,13 @@ window.listen = () => {
 """
 
 
-class Browser:
-    """Chromium, driven through its DevTools pipes."""
-
-    def __init__(self, program):
-        flags = "--headless --no-sandbox --remote-debugging-pipe --user-data-dir=profile --window-size=600,900"
-        command = ["sh", "-c", f'exec "$0" {flags} 3<&0 4>&1 </dev/null >/dev/null 2>&1', program]
-        self.process = subprocess.Popen(command, stdin=subprocess.PIPE, stdout=subprocess.PIPE)
-        self.unread, self.calls, self.session = b"", 0, {}
-        target = self.call("Target.createTarget", url="about:blank")
-        self.session = self.call("Target.attachToTarget", flatten=True, **target)
-        self.call("Page.enable")
+class Listener(Browser):
+    def __init__(self):
+        super().__init__()
         self.call("Page.addScriptToEvaluateOnNewDocument", source=TAP)
-
-    def call(self, method, **params):
-        self.calls += 1
-        request = {"id": self.calls, "method": method, "params": params, **self.session}
-        self.process.stdin.write(json.dumps(request).encode() + b"\0")
-        self.process.stdin.flush()
-        while True:
-            while b"\0" not in self.unread:
-                more = self.process.stdout.read1()
-                assert more, "the browser stopped"
-                self.unread += more
-            message, self.unread = self.unread.split(b"\0", 1)
-            if (reply := json.loads(message)).get("id") == self.calls:
-                return reply["result"]
-
-    def run(self, script):
-        reply = self.call("Runtime.evaluate", expression=script, returnByValue=True)
-        assert "exceptionDetails" not in reply, reply
-        return reply["result"].get("value")
-
-    def open(self, name):
-        self.run("window.isOld = true")
-        self.call("Page.navigate", url=pathlib.Path(name).resolve().as_uri())
-        wait_until(lambda: self.run("!window.isOld && document.readyState == 'complete'"))
-
-    def horn(self):
-        return self.run("document.getElementById('horn').getBoundingClientRect().toJSON()")
-
-    def click_horn(self):
-        box = self.horn()
-        x, y = box["x"] + box["width"] / 2, box["y"] + box["height"] / 2
-        for kind in ("mousePressed", "mouseReleased"):
-            self.call("Input.dispatchMouseEvent", type=kind, x=x, y=y, button="left", clickCount=1)
-
-    def look(self, box=None):
-        clip = box and {"clip": {"scale": 1, **{key: box[key] for key in ("x", "y", "width", "height")}}}
-        return self.call("Page.captureScreenshot", **(clip or {}))["data"]
 
     def is_silent(self):
         return not any(self.run("listen()")[1])
-
-    def close(self):
-        self.process.stdin.close()
-        self.process.wait()
-
-
-def wait_until(condition):
-    deadline = time.monotonic() + 20
-    while not condition():
-        assert time.monotonic() < deadline, "it never happened"
-        time.sleep(0.1)
 
 
 def read_loop(name):
@@ -153,7 +96,7 @@ def check_horn(browser, loop):
 
     print("turning off before the sound has loaded", flush=True)
     browser.open("a.svg")
-    browser.run("for (const _ of [1, 2]) document.getElementById('horn').dispatchEvent(new Event('click'))")
+    browser.run("for (const _ of [1, 2]) document.querySelector('[role=button]').dispatchEvent(new Event('click'))")
     time.sleep(1)
     assert browser.is_silent() and browser.look(browser.horn()) == off
 
@@ -172,15 +115,7 @@ def check_where_it_cannot_play(browser):
     wait_until(lambda: frames.add(browser.look()) or len(frames) > 3)
 
 
-chromium = shutil.which("chromium")
-if not chromium:
-    pathlib.Path(os.environ["SKIP_FILE"]).write_text("this needs Chromium")
-    sys.exit()
-
 subprocess.run([os.environ["PROGRAM"], *CAST, "--sound", "-o", "a.svg", "-w", "a.wav"], check=True)
-browser = Browser(chromium)
-try:
+with Listener() as browser:
     check_horn(browser, read_loop("a.wav"))
     check_where_it_cannot_play(browser)
-finally:
-    browser.close()
