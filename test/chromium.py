@@ -1,11 +1,14 @@
 """Chromium, driven through its DevTools pipes, for the scripts that need a real browser."""
+import base64
 import json
 import os
 import pathlib
+import re
 import shutil
 import subprocess
 import sys
 import time
+import zlib
 
 
 class Browser:
@@ -62,12 +65,24 @@ class Browser:
         clip = box and {"clip": {"scale": 1, **{key: box[key] for key in ("x", "y", "width", "height")}}}
         return self.call("Page.captureScreenshot", **(clip or {}))["data"]
 
+    def printout(self):
+        """Returns all that's drawn on the paper, without the PDF's dates."""
+        pdf = base64.b64decode(self.call("Page.printToPDF", generateTaggedPDF=False)["data"])
+        streams = re.findall(rb"/FlateDecode[^>]*>> stream\n(.*?)\nendstream", pdf, re.DOTALL)
+        assert streams, "nothing was printed"
+        return [zlib.decompress(stream) for stream in streams]
+
     def __enter__(self):
         return self
 
     def __exit__(self, *_):
         self.process.stdin.close()
         self.process.wait()
+
+
+def frozen(text):
+    """Leaves just the still pose, which test/playback.py shows to be the first frame."""
+    return re.sub("<animate[^>]*>|<style>.*?</style>|<script>.*?</script>", "", text, flags=re.DOTALL)
 
 
 def wait_until(condition):
