@@ -2,10 +2,12 @@
 """Prints posters from $PROGRAM in Chromium, and checks that the paper shows their first frame."""
 import os
 import pathlib
+import random
+import re
 import subprocess
 import time
 
-from chromium import Browser, frozen
+from chromium import Browser, frozen, wait_until
 
 
 def open_poster(browser, arguments):
@@ -25,5 +27,30 @@ def check_after_a_wait(browser):
         assert browser.printout() == first_frame, f"after {seconds} seconds, it isn't the first frame"
 
 
+def check_at_any_moment(browser, rng):
+    workers = rng.randint(2, 6)
+    arguments = f"-n {workers} -s {rng.randrange(1000)} -p {rng.randint(1, workers)} {rng.choice(['', '--sound'])}"
+    print("printing", arguments, flush=True)
+    first_frame = open_poster(browser, arguments)
+    has_sound = "--sound" in arguments
+    assert has_sound or not re.search(r"<script| on\w+=", pathlib.Path("poster.svg").read_text())
+
+    for _ in range(4):
+        moment = rng.uniform(0, 600)
+        browser.run(f"document.documentElement.setCurrentTime({moment})")
+        assert browser.printout() == first_frame, f"at {moment:.1f} seconds, it isn't the first frame"
+        if has_sound:
+            browser.click_horn()
+
+    # On screen it plays on, and nothing that's meant for the paper is seen.
+    frames = set()
+    wait_until(lambda: frames.add(browser.look()) or len(frames) > 2)
+    shown = "[...document.querySelectorAll('text')].filter(text => text.getBoundingClientRect().width)"
+    assert browser.run(f"{shown}.filter(text => text.textContent == 'THE SAME OLD STAIN').length") == 1
+
+
 with Browser() as browser:
+    rng = random.Random(1)
+    for _ in range(8):
+        check_at_any_moment(browser, rng)
     check_after_a_wait(browser)
