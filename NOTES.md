@@ -18,6 +18,7 @@ None.
 12. The sound loops with no gap or click, and never clips.
 13. With `--poster`, the first frame shows that worker flourishing his spotless toga, still or moving.
 14. A poster is the same contest, opened later: the same cast, wall, throws and length of loop, and the same lines about sitting out.
+15. A poster that's opened in a browser prints its flourish, whenever it's printed. A silent picture holds no script.
 
 ## Other rules
 - A worker stomps on every footfall of his rhythm, except from his last stomp until he has lowered his splatted toga, and except for those that he sits out.
@@ -35,6 +36,7 @@ None.
 - A rhythm may be in either case, and needs at least one footfall. `L` is the worker's own left, which is the viewer's right.
 - With more than 14 workers, the names repeat.
 - A viewer that doesn't animate shows the first frame.
+- The horn is printed as off, even while it's on.
 - `--poster` doesn't move the gold name plate. So the old stain may open in another tub, pass through the one with the plate, and be back where it opened after one loop.
 - A poster's sound opens on the same moment as its picture, which is halfway through a fanfare. The join falls in the silence before the last note, so the WAV starts with that note and ends with the others.
 - A thud dies away within its beat. A footfall that's sat out, or missed for a flourish, is silent.

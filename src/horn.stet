@@ -2,11 +2,12 @@
 import codec
 import markup
 import ./layout { cream, gold, ink, tile }
+import ./printout
 
 const player: Str = embed "horn.js"
 
 // Its plate laps over the right end of the title's. It's drawn off, as it stays if its script
-// can't run.
+// can't run, and it's printed off.
 pub fn draw(workers: Int, wav: [u8]) -> Html {
   // An Html template takes no data in these tags. They hold only base64 and the file above.
   recording =
@@ -17,8 +18,9 @@ pub fn draw(workers: Int, wav: [u8]) -> Html {
     <title>Turn the sound on or off</title><rect x='-4' width='64' height='{tile}' fill='#2f6f73'/>
     <path d='M13 16V20Q13 25 18 25Q23 25 23 20V16' fill='none' stroke='{gold}' stroke-width='2.5'/>
     <path d='M3 11L7 13H18Q28 13 34 4V26Q28 17 18 17H7L3 19Z' fill='{gold}' stroke='{ink}'/>
-    <g fill='none' stroke='{cream}' stroke-width='2.5'><path id='horn-off' d='M41 10L51 20M51 10L41 20'/>
-    <path id='horn-on' display='none' d='M39 11Q42 15 39 19M44 8Q49 15 44 22M49 5Q56 15 49 25'/></g></g>
+    <g fill='none' stroke='{cream}' stroke-width='2.5'><path id='horn-off' class='{printout.put_on}' d='M41 10L51 20M51 10L41 20'/>
+    <path id='horn-on' class='{printout.left_off}' display='none' d='M39 11Q42 15 39 19M44 8Q49 15 44 22M49 5Q56 15 49 25'/></g></g>
+    {printout.style}
     {recording}
     {script}
 

@@ -119,8 +119,6 @@ fn gaze(programme: Programme) -> Html {
   })
 
   beam: Html = """
-    <linearGradient id='beam' x1='0' y1='1' x2='.3' y2='0'><stop stop-color='#fff3a8' stop-opacity='.65'/>
-    <stop offset='1' stop-color='#fff3a8' stop-opacity='0'/></linearGradient>
     <path d='M16 -176L48 -500L226 -440Z' fill='url(#beam)' stroke='none'/>
     <path d='M30 -200L88 -318' stroke-width='3' stroke-dasharray='1 9'/>
     """

@@ -160,3 +160,14 @@ pub fn shown_during(period: Int, spans: [(Int, Int)], content: Html, lead: Int) 
 
   track.fade(content, lead)
 }
+
+// Takes every animation out of the content, which leaves it in its first pose.
+pub fn still(content: Html) -> Html {
+  var kept = ""
+  for index, piece in content.text().split_text("<animate").list() {
+    kept.add(if index == 0 { piece } else { piece.cut_text("/>").1 else panic("a tag is closed") })
+  }
+
+  // Only whole elements have been removed.
+  markup.any_html(kept)
+}

@@ -51,3 +51,10 @@ test "content is hidden outside its spans" {
   written = shown_during(100, [(11, 20)], "", lead: 0)
   expect written.text().contains("opacity='0'") and written.text().contains("values='0;1;1;0;0'")
 }
+
+test "a still has the first pose of each motion, and no animation" {
+  line = there_and_back().polyline(lead: 5)
+  moving = there_and_back().transform(:translate, shown_during(9, [(1, 5)], line, lead: 2), lead: 0)
+  expect still(moving).text()
+    == "<g transform='translate(75 -15)'><g opacity='1'><polyline points='100 -20'></polyline></g></g>"
+}

@@ -6,6 +6,7 @@ import ./contest { Contest }
 import ./horn
 import ./judge
 import ./layout
+import ./printout
 import ./programme { is_within_limit }
 import ./rules
 import ./scenery
@@ -39,6 +40,16 @@ pub fn draw(contest: Contest, wav: [u8]?, edit rng: random.Rng) -> Html {
     spotless_togas.push("<g transform='translate({layout.tub_x(worker)} 0)'>{spotless}</g>")
   }
 
+  scene: Html = """
+    {scenery.room(rhythms.size)}
+    {bays}
+    {stains.draw_others(contest)}
+    {spotless_togas}
+    {stains.draw_old_stain(contest)}
+    {judge.draw(contest.programme)}
+    """
+
+  shown = if contest.programme.is_poster() { printout.as_first_frame(scene) } else { scene }
   sound: Html = if wav is some(file) { horn.draw(rhythms.size, file) } else { "" }
   width = layout.width(rhythms.size)
   entries = List.filled_by(rhythms.size, at => "{characters[at].name} {rhythms[at].pattern()}")
@@ -47,12 +58,7 @@ pub fn draw(contest: Contest, wav: [u8]?, edit rng: random.Rng) -> Html {
     <title>The Same Old Stain</title>
     <desc>Rival Roman laundry workers stomp their stains into each other's tubs: {entries.join(", ")}</desc>
     {patterns}
-    {scenery.room(rhythms.size)}
-    {bays}
-    {stains.draw_others(contest)}
-    {spotless_togas}
-    {stains.draw_old_stain(contest)}
-    {judge.draw(contest.programme)}
+    {shown}
     {sound}</svg>
 
     """

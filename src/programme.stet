@@ -82,6 +82,9 @@ pub spec fn Programme.opens_on_first_turn_of(self, worker: Int) -> Bool {
     }
 }
 
+// No flourish is as early as beat 0, where any other picture opens.
+pub fn Programme.is_poster(self) -> Bool { @first_beat != 0 }
+
 // The cast has only this many.
 pub data NoSuchWorker { workers: Int }
 
@@ -91,7 +94,7 @@ pub fn Programme.open_on(edit self, worker: Int) {
   proved require @has_one_turn_at_a_time()
   claim succeeds == (worker < @rhythms.size)
   claim @rhythms == old @rhythms and @beats == old @beats and @turns == old @turns
-  claim if succeeds { @opens_on_first_turn_of(worker) }
+  claim if succeeds { @opens_on_first_turn_of(worker) and @is_poster() }
 
   if worker >= @rhythms.size { fail NoSuchWorker { workers: @rhythms.size } }
   turn = @turns.first_where(each => each.worker == worker) else panic("everyone has a turn")

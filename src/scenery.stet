@@ -54,7 +54,7 @@ fn wall_pattern(edit rng: random.Rng) -> Html {
     """
 }
 
-// Defines the patterns that the rest of the picture is filled with.
+// Defines the patterns and the gradient that the rest of the picture is filled with.
 pub fn patterns(edit rng: random.Rng) -> Html {
   wall = wall_pattern(edit rng)
   border = Border.all[rng.below(Border.all.size)]
@@ -69,7 +69,9 @@ pub fn patterns(edit rng: random.Rng) -> Html {
     </pattern>
     <pattern id='grout' width='20' height='20' patternUnits='userSpaceOnUse'>
     <path d='M0 .5H20M0 10.5H20M.5 0V10M10.5 0V10M5.5 10V20M15.5 10V20' stroke='#fff' opacity='.3'/>
-    </pattern></defs>
+    </pattern>
+    <linearGradient id='beam' x1='0' y1='1' x2='.3' y2='0'><stop stop-color='#fff3a8' stop-opacity='.65'/>
+    <stop offset='1' stop-color='#fff3a8' stop-opacity='0'/></linearGradient></defs>
     """
 }
 

@@ -84,7 +84,7 @@ class Picture:
     def __init__(self, arguments):
         command = [os.environ["PROGRAM"], *arguments.split()]
         run = subprocess.run(command, check=True, capture_output=True, text=True)
-        root, self.warnings = ET.fromstring(run.stdout), run.stderr.splitlines()
+        root, self.warnings = on_screen(ET.fromstring(run.stdout)), run.stderr.splitlines()
         self.parents = {child: parent for parent in root.iter() for child in parent}
         self.depth = {element: index for index, element in enumerate(root.iter())}  # from the back
         self.animations = {
@@ -220,6 +220,15 @@ class Picture:
 
 def marked(element, name):
     return [inner for inner in element.iter() if name in inner.get("class", "").split()]
+
+
+def on_screen(root):
+    """Leaves out what a poster has for printing, which test/printout.py checks."""
+    for moving in marked(root, "same-old-stain-unprinted"):
+        *heading, style, _, still = root
+        assert style.text.startswith("@media print") and still.get("display") == "none"
+        root[:] = [*heading, *moving]
+    return root
 
 
 def is_inside(point, polygon):

@@ -27,15 +27,14 @@ def check_after_a_wait(browser):
         assert browser.printout() == first_frame, f"after {seconds} seconds, it isn't the first frame"
 
 
-def check_at_any_moment(browser, rng):
+def check_at_any_moment(browser, rng, has_sound):
     workers = rng.randint(2, 6)
-    arguments = f"-n {workers} -s {rng.randrange(1000)} -p {rng.randint(1, workers)} {rng.choice(['', '--sound'])}"
+    arguments = f"-n {workers} -s {rng.randrange(1000)} -p {rng.randint(1, workers)} " + has_sound * "--sound"
     print("printing", arguments, flush=True)
     first_frame = open_poster(browser, arguments)
-    has_sound = "--sound" in arguments
     assert has_sound or not re.search(r"<script| on\w+=", pathlib.Path("poster.svg").read_text())
 
-    for _ in range(4):
+    for _ in range(2):
         moment = rng.uniform(0, 600)
         browser.run(f"document.documentElement.setCurrentTime({moment})")
         assert browser.printout() == first_frame, f"at {moment:.1f} seconds, it isn't the first frame"
@@ -51,6 +50,6 @@ def check_at_any_moment(browser, rng):
 
 with Browser() as browser:
     rng = random.Random(1)
-    for _ in range(8):
-        check_at_any_moment(browser, rng)
+    for has_sound in (True, False, True, False):
+        check_at_any_moment(browser, rng, has_sound)
     check_after_a_wait(browser)

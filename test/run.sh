@@ -26,7 +26,7 @@ code=0
 "$PROGRAM" --rivals 57 --out crowd.svg
 [ "$(grep -c "class='bay'" crowd.svg)" = 57 ]
 "$PROGRAM" --rivals 57 --poster 57 --out poster.svg
-[ "$(grep -c "class='bay'" poster.svg)" = 57 ]
+[ "$(grep -c "class='bay'" poster.svg)" = $((2 * 57)) ]  # on screen, and on paper
 "$PROGRAM" $(yes -- '-r L.......' | head -50) --out crowd.svg
 [ "$(grep -c "class='bay'" crowd.svg)" = 50 ]
 
