@@ -186,6 +186,16 @@ test "the picture and the sound can't share a file, however it's spelled" with s
   })
 }
 
+test "nor can the sound go where the picture is printed" with scenarios {
+  with_tool(() => {
+    expect refusal("-n 3 --wav /dev/stdout") == same_file
+    expect refusal("-n 58 --wav /dev/stdout") == too_large
+    expect refusal("-r L.R.{"LR.L.R.".repeat(6)}LR. -r {"LR".repeat(25)} -w /dev/stdout")
+      == same_file
+    expect refusal("-n 3 -p 4 -w /dev/stdout") == same_file
+  })
+}
+
 test "a loop of over ten minutes can't have sound, but can be silent" with scenarios {
   with_tool(() => {
     write_file("a.wav", "kept")

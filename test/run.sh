@@ -70,3 +70,12 @@ ln -s a.wav link.svg
 for picture in "$PWD/a.wav" here/a.wav link.svg; do
   refuses 'different files' --wav a.wav --out "$picture"
 done
+
+# Nor can the sound go where the picture is printed.
+refuses 'different files' --wav out
+refuses 'different files' -n 3 --sound -w /dev/fd/1
+echo kept > keep
+code=0
+"$PROGRAM" --wav keep >> keep 2> err || code=$?
+[ "$code" = 2 ]
+[ "$(cat keep)" = kept ]
