@@ -19,6 +19,7 @@ None.
 13. With `--poster`, the first frame shows that worker flourishing his spotless toga, still or moving.
 14. A poster is the same contest, opened later: the same cast, wall, throws and length of loop, and the same lines about sitting out.
 15. A poster that's opened in a browser prints its flourish, whenever it's printed. A silent picture holds no script.
+16. A run that exits with 0 has delivered the whole picture, and any WAV whole and apart from it.
 
 ## Other rules
 - A worker stomps on every footfall of his rhythm, except from his last stomp until he has lowered his splatted toga, and except for those that he sits out.
@@ -47,4 +48,4 @@ None.
 - The loudest sample is between half and nine tenths of full scale, and every splat peaks above every beat that has only thuds. So each thud is quieter in a larger cast.
 - The sound in a picture starts off. It joins at the picture's current moment, and stays within a tenth of a second of it. Where it can't play, the horn shows that it's off and the picture still moves.
 - The refusals come in this order: a wrong command line or rhythm, a picture that's too large, one file for both picture and sound, a loop that's too long for sound, no such worker for the poster. None touches a file.
-- `-o` and `--wav` are also refused if they spell one file in two ways, as with `a` and `./a`, or reach it through a link.
+- `-o` and `--wav` are also refused if they spell one file in two ways, as with `a` and `./a`, or reach it through a link. Without `-o`, the picture's file is standard output, even if that's /dev/null. While it's a terminal, /dev/tty counts as a name for it.

@@ -3,6 +3,7 @@ import file_details
 import io
 import markup
 import random
+import unix { Terminal }
 import ./contest { Contest }
 import ./picture
 import ./programme { NoSuchWorker, TooLarge, size_limit }
@@ -60,18 +61,31 @@ Options is cli.Cli {
 
 fn Options.wants_sound(self) -> Bool { @sound or @wav is not none }
 
-// The picture would be saved over the sound.
+// The picture and the sound would be written to one place.
 type SameFile {}
+
+// /dev/tty stands for the terminal, but isn't the same file as it.
+fn unalias(path: Path) -> Path {
+  if Terminal.is_terminal(:output) and io.is_same_file(path, "/dev/tty") {
+    "/dev/stdout"
+  } else {
+    path
+  }
+}
 
 // Whether saving to each would write one file, which needn't exist yet.
 fn lead_to_one_file(first: Path, second: Path) -> Bool {
+  // This comes before the links are resolved, since a link to a pipe leads to no path.
+  if io.is_same_file(unalias(first), unalias(second)) { return true }
+
   a = file_details.resolve_link(first)
   b = file_details.resolve_link(second)
-  io.is_same_file(a, b) or (io.is_within(a, b) and io.is_within(b, a))
+  io.is_within(a, b) and io.is_within(b, a)
 }
 
 fn Options.names_one_file(self) -> Bool {
-  (some(out), some(sound)) = (@out?.path(), @wav?.path()) else return false
+  sound = @wav?.path() else return false
+  out: Path = @out?.path() else "/dev/stdout"
 
   // A path that can't be followed can't be written either, and that's reported when it's tried.
   out.display() == sound.display() or (lead_to_one_file(out, sound) catch _ { false })
