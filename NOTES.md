@@ -24,6 +24,7 @@ None.
 ## Other rules
 - A worker stomps on every footfall of his rhythm, except from his last stomp until he has lowered his splatted toga, and except for those that he sits out.
 - Rhythms that don't balance are accepted. Each worker has to catch as many tiles as he throws, so one who outpaces his rivals sits out some footfalls. He does so only when no way of throwing the tiles could add one without losing another stomp, and nothing shares that fairly among the workers. The marker in the floor keeps time regardless.
+- No cast within the limit should take 30 seconds to make. So where the search for the handsomest throws would take over a few seconds, the rest are chosen with no regard to looks. That's counted in steps and not by the clock, and no more footfalls are sat out for it.
 - Once the picture is printed or saved, each worker who plays less than nine tenths of his footfalls gets a line on standard error, from the left. His footfalls are his stomps in one loop and those that he sits out, but not those that he misses for his flourish. A run that fails writes no such line.
 - A rhythm's busyness is its footfalls divided by its beats. If the seed deals both of two workers, their rhythms are different and equally busy. So `L..R..L.R.R.`, which has no equal, is never in such a pair.
 - If one of two rhythms is given, the other is a built-in one that's nearest in busyness, and the seed settles ties. It may be the same as the given one.

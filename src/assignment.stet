@@ -15,6 +15,9 @@ pub type Market {
 
   // With these added to the costs, every buyer holds the offer that's cheapest for him.
   surcharges: List<Int>,
+
+  // How many more items its searches may settle. Once it's spent, no more buyers are served.
+  patience: Int,
 }
 
 fn is_shorter(a: Swap, b: Swap) -> Bool { a.distance < b.distance }
@@ -49,6 +52,7 @@ fn Market.search(self, newcomer: Size) -> Map<Size, Swap> {
 
 fn Market.serve(edit self, newcomer: Size) {
   settled = @search(newcomer)
+  @patience -= settled.size
   var swap = settled.values().last() else panic("a search ends at an item")
   for item, reached in settled { @surcharges[item] += swap.distance - reached.distance }
 
@@ -65,24 +69,33 @@ fn Market.serve(edit self, newcomer: Size) {
 fn Market.serve_all(edit self, take buyers: List<Size>) {
   var rng = random.new(0)
   rng.shuffle(edit buyers)
-  for buyer in buyers { @serve(buyer) }
+  for buyer in buyers {
+    if @has_given_up() { return }
+    @serve(buyer)
+  }
 }
 
-// Serves every buyer.
-pub fn Market.new(take offers: List<List<Offer>>) -> Market {
+// Serves every buyer, unless it gives up.
+pub fn Market.new(take offers: List<List<Offer>>, patience: Int = Int.max_value()) -> Market {
   size = offers.size
   var market = Market {
     offers,
     bought: List.filled(size, none),
     owners: List.filled(size, none),
     surcharges: List.filled(size, 0),
+    patience,
   }
 
   market.serve_all(List.filled_by(size, buyer => buyer))
   market
 }
 
-// Returns each buyer's item.
+pub fn Market.has_given_up(self) -> Bool { @patience <= 0 }
+
+// Returns the item of each buyer who has been served.
+pub fn Market.items_so_far(self) -> List<Size?> { @bought.map(offer => offer?.item) }
+
+// Returns each buyer's item, if it hasn't given up.
 pub fn Market.items(self) -> List<Size> {
   List.filled_by(@bought.size, buyer => @held_by(buyer).item)
 }
@@ -99,6 +112,7 @@ pub fn Market.would_tempt(self, buyer: Size, offer: Offer, margin: Int) -> Bool 
 // Makes more offers to these buyers, and swaps items to suit. They all give up their items before
 // any is served again, since with only one item free, a search may have to cross the whole market.
 pub fn Market.add_offers(edit self, late: Map<Size, List<Offer>>) {
+  @patience -= @offers.size  // It takes a look at every buyer to find whom to make them to.
   for buyer, offers in late {
     @offers[buyer].extend(offers)
     @owners[@held_by(buyer).item] = none

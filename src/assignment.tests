@@ -64,6 +64,13 @@ test "nor is one if the offers come late" (costs: [[u8?; 5]; 5]) {
   expect_cheapest(offers, market.items())
 }
 
+test "a market serves nobody more once its patience is spent" {
+  offers: List<List<Offer>> = List.filled_by(9, item => [Offer { item, cost: 0 }])
+  market = Market(offers, patience: 4)
+  expect market.has_given_up() and market.items_so_far().count(item => item is not none) == 4
+  expect not Market(offers, patience: 10).has_given_up()
+}
+
 test "a late offer has to beat the margin" {
   var market = Market([[Offer { item: 0, cost: 9 }], [Offer { item: 1, cost: 9 }]])
   expect not market.would_tempt(0, Offer { item: 1, cost: 4 }, margin: 5)

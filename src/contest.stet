@@ -31,7 +31,7 @@ pub type Foul =
   | old_stain_strayed
   | old_stain_upstaged
 
-// Plans the loop and its turns. That's quick, whereas staging them can take a minute.
+// Plans the loop and its turns. That's quick, whereas staging them can take many seconds.
 pub fn schedule(take rhythms: List<Rhythm>, edit rng: random.Rng) -> Programme {
   claim if succeeds { result.rhythms == old rhythms }
   claim if succeeds { result.first_beat == 0 }

@@ -12,6 +12,15 @@ test "so can the most lopsided ones" {
   expect staged(patterns).foul() is none
 }
 
+test "so can one that the market gives up on" (troupe: Troupe, seed: u8, patience: u8) {
+  plan = programme.plan(troupe.rhythms(), troupe.opening())
+  var rng = random.new(seed)
+  throws = routing.route(plan, edit rng, patience)
+  old_stain = circuits.of_old_stain(throws)
+  others = circuits.of_others(plan, throws)
+  expect Contest { programme: plan, old_stain, others }.foul() is none
+}
+
 test "the check sees a tile that lands in one tub and leaves another" {
   var contest = staged("L.R. LR. LR..")
   edit throw = contest.others[0].throws[0]

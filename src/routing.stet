@@ -5,7 +5,8 @@
 // loop. A stomp that's assigned to itself neither needs a tile nor supplies one, and is sat out.
 import random
 import ./assignment { Market, Offer }
-import ./programme { Programme, is_within_limit, old_stain_flight }
+import ./programme { Programme, Turn, is_within_limit, old_stain_flight }
+import ./supply { Need }
 
 // How many tubs away a tile can be thrown.
 pub const reach = 3
@@ -28,6 +29,10 @@ const sources_per_rival = 16
 
 // This outweighs tens of thousands of the ugliest throws.
 const sitting_out_cost = 1_000_000_000
+
+// This is a few seconds of the market's searching, and enough for the largest casts that keep a
+// steady pace. Where tiles are short or spare for long stretches, it could otherwise take minutes.
+const usual_patience = 2_000_000
 
 // `stomp` is a beat of the first loop, and `flight` is how many beats later the tile lands.
 pub data Throw { from: Int, to: Int, stomp: Int, flight: Int }
@@ -128,14 +133,16 @@ fn Stomps.offer(self, programme: Programme, to: Stomp, rival: Int, lag: Int) -> 
   Offer { item, cost: ugliness(from, to, lag, try flight_between(from, to, lag)) }
 }
 
+// The old stain stands in for the tile that a last stomp doesn't need.
+fn Stomps.toss_of(self, turn: Turn) -> Size {
+  @by_place.get((turn.rival, turn.toss)) else panic("a toss is a stomp")
+}
+
 // Returns the latest stomps that could supply the tile that this one needs.
 fn Stomps.sources(self, programme: Programme, index: Size, edit rng: random.Rng) -> List<Offer> {
   to = @all[index]
   if to.role is :last(turn_index) {
-    // The old stain stands in for the tile that the last stomp doesn't need.
-    turn = programme.turns[turn_index]
-    toss = @by_place.get((turn.rival, turn.toss)) else panic("a toss is a stomp")
-    return [Offer { item: toss, cost: 0 }]
+    return [Offer { item: @toss_of(programme.turns[turn_index]), cost: 0 }]
   }
 
   var offers = List<Offer>()
@@ -158,6 +165,28 @@ fn Stomps.sources(self, programme: Programme, index: Size, edit rng: random.Rng)
   offers
 }
 
+// Returns all that could supply this stomp. What can supply one can supply the rest of its spell,
+// so each beat is only searched once.
+fn Stomps.need(self, programme: Programme, index: Size) -> Need {
+  to = @all[index]
+  if to.role is :last(turn_index) {
+    toss = @toss_of(programme.turns[turn_index])
+    return Need { arrivals: [toss], has_leftovers: false, may_sit_out: false }
+  }
+
+  has_leftovers = index > 0 and @all[index - 1].role is not :last(_)
+  searched_to = if has_leftovers { @all[index - 1].since_splat } else { -longest_flight }
+  var arrivals = List<Size>()
+  for rival in rivals_in_reach(programme, to.worker) {
+    least = shortest_lag(rival, to.worker)
+    for lag in reverse least..least + to.since_splat - searched_to {
+      if @offer(programme, to, rival, lag) is some(offer) { arrivals.push(offer.item) }
+    }
+  }
+
+  Need { arrivals, has_leftovers, may_sit_out: to.role is :plain }
+}
+
 // A stomp whose tile might be had, and how much others want it.
 data Spare { item: Size, surcharge: Int }
 
@@ -175,24 +204,17 @@ fn Stomps.earlier_sources(
   market: Market,
   edit quotas: List<Int>,
 ) -> Map<Size, List<Offer>> {
-  // What can supply one stomp can supply the rest of its spell, so each beat is only searched once.
-  var spares = Heap<Spare>(), searched_to = -longest_flight, late = Map<Size, List<Offer>>()
+  var spares = Heap<Spare>(), late = Map<Size, List<Offer>>()
   for index, to in @all {
     if to.role is :last(_) {
       spares = Heap<Spare>()
-      searched_to = -longest_flight
       continue
     }
 
-    for rival in rivals_in_reach(programme, to.worker) {
-      least = shortest_lag(rival, to.worker)
-      for lag in reverse least..least + to.since_splat - searched_to {
-        Offer { item, .. } = @offer(programme, to, rival, lag) else continue
-        spares.push(Spare { item, surcharge: market.surcharge(item) }, is_less_wanted)
-      }
+    for item in @need(programme, index).arrivals {
+      spares.push(Spare { item, surcharge: market.surcharge(item) }, is_less_wanted)
     }
 
-    searched_to = to.since_splat
     quota = quotas[index]
     for _ in 0..quota {
       from = @all[spares.peek()?.item else break]
@@ -216,22 +238,30 @@ fn is_anyone_sitting_out(sources: [Size]) -> Bool {
   false
 }
 
-// There's always a way: if every plain stomp is sat out, then each worker's last stomp supplies
-// the toss that follows it, and the programme has left time for that.
-pub fn route(programme: Programme, edit rng: random.Rng) -> Throws {
-  proved require is_within_limit(programme.rhythms.size, programme.beats)
-
-  stomps = Stomps.of(programme, edit rng)
-  offers = List.filled_by(stomps.all.size, index => stomps.sources(programme, index, edit rng))
-  var market = Market(offers), quotas = List.filled(stomps.all.size, 1)
-  while is_anyone_sitting_out(market.items()) {
-    late = stomps.earlier_sources(programme, market, edit quotas)
-    if late.is_empty() { break }
+// Returns the stomp that supplies each one. The market finds the handsomest throws. If it gives up,
+// the rest are found with no regard to looks, and no more stomps are sat out for that.
+fn Stomps.assign(self, programme: Programme, patience: Int, edit rng: random.Rng) -> List<Size> {
+  offers = List.filled_by(@all.size, index => @sources(programme, index, edit rng))
+  var market = Market(offers, patience), quotas = List.filled(@all.size, 1)
+  while not market.has_given_up() {
+    if not is_anyone_sitting_out(market.items()) { return market.items() }
+    late = @earlier_sources(programme, market, edit quotas)
+    if late.is_empty() { return market.items() }
     market.add_offers(late)
   }
 
+  needs = List.filled_by(@all.size, index => @need(programme, index))
+  supply.complete(needs, market.items_so_far())
+}
+
+// There's always a way: if every plain stomp is sat out, then each worker's last stomp supplies
+// the toss that follows it, and the programme has left time for that.
+pub fn route(programme: Programme, edit rng: random.Rng, patience: Int = usual_patience) -> Throws {
+  proved require is_within_limit(programme.rhythms.size, programme.beats)
+
+  stomps = Stomps.of(programme, edit rng)
   var throws = Throws { old_stain: [], others: [] }
-  for index, source in market.items() {
+  for index, source in stomps.assign(programme, patience, edit rng) {
     if source == index { continue }
     from = stomps.all[source]
     to = stomps.all[index]

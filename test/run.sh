@@ -58,7 +58,7 @@ refuses() {
   [ ! -e a.wav ]
 }
 
-# This cast would take a minute to route.
+# This cast would take seconds to route.
 slow="$(printf 'LR%.0s' $(seq 20000))$(printf '.%.0s' $(seq 10000))"
 refuses 'too long for sound' -r LR -r "$slow" --wav a.wav
 refuses 'different files' -r LR -r "$slow" --wav a.wav --out a.wav
