@@ -21,6 +21,7 @@ class Browser:
             sys.exit()
 
         flags = "--headless --no-sandbox --remote-debugging-pipe --user-data-dir=profile --window-size=600,900"
+        flags += " --disable-partial-raster"  # Otherwise a few pixels depend on what was drawn before.
         command = ["sh", "-c", f'exec "$0" {flags} 3<&0 4>&1 </dev/null >/dev/null 2>&1', program]
         self.process = subprocess.Popen(command, stdin=subprocess.PIPE, stdout=subprocess.PIPE)
         self.unread, self.calls, self.session = b"", 0, {}
@@ -52,11 +53,20 @@ class Browser:
         self.call("Page.navigate", url=pathlib.Path(name).resolve().as_uri())
         wait_until(lambda: self.run("!window.isOld && document.readyState == 'complete'"))
 
-    def horn(self):
-        return self.run("document.querySelector('[role=button]').getBoundingClientRect().toJSON()")
+    def paste(self, pictures, rest=""):
+        """Opens a web page that has each picture's text in a box of its own, and then the rest."""
+        boxes = "".join(f"<div style='float: left; width: 280px; height: 300px'>{each}</div>" for each in pictures)
+        pathlib.Path("page.html").write_text(f"<!doctype html><meta charset='utf-8'>{boxes}{rest}")
+        self.open("page.html")
 
-    def click_horn(self):
-        box = self.horn()
+    def box(self, selector, index):
+        return self.run(f"document.querySelectorAll('{selector}')[{index}].getBoundingClientRect().toJSON()")
+
+    def horn(self, index=0):
+        return self.box("[role=button]", index)
+
+    def click_horn(self, index=0):
+        box = self.horn(index)
         x, y = box["x"] + box["width"] / 2, box["y"] + box["height"] / 2
         for kind in ("mousePressed", "mouseReleased"):
             self.call("Input.dispatchMouseEvent", type=kind, x=x, y=y, button="left", clickCount=1)

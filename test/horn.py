@@ -20,20 +20,27 @@ MOST_LAG = 0.1  # seconds
 CAST = ["-r", "LRLLRRR", "-r", "RLLRRLRL"]
 
 TAP = """
+const taps = new Map();  // by audio context
 const connect = AudioNode.prototype.connect;
 AudioNode.prototype.connect = function (target) {
   if (target instanceof AudioDestinationNode) {
-    window.tap ??= new AnalyserNode(this.context, { fftSize: 32768 });
-    connect.call(this, tap);
+    if (!taps.has(this.context)) taps.set(this.context, new AnalyserNode(this.context, { fftSize: 32768 }));
+    connect.call(this, taps.get(this.context));
   }
   return connect.apply(this, arguments);
 };
 
-// Returns the picture's time, and the sound that has just led up to it, in one channel.
-window.listen = () => {
-  const levels = new Float32Array(32768);
-  window.tap?.getFloatTimeDomainData(levels);
-  return [document.documentElement.getCurrentTime(), Array.from(levels, level => level * 32768)];
+// Returns a picture's time, and each sound that has just led up to it, in one channel.
+window.listen = picture => {
+  const sounds = [...taps.values()].map(tap => {
+    const levels = new Float32Array(32768);
+    tap.getFloatTimeDomainData(levels);
+    return levels;
+  });
+
+  const now = document.querySelectorAll('svg')[picture].getCurrentTime();
+  const heard = sounds.filter(levels => levels.some(level => level));
+  return [now, heard.map(levels => Array.from(levels, level => level * 32768))];
 };
 """
 
@@ -43,8 +50,11 @@ class Listener(Browser):
         super().__init__()
         self.call("Page.addScriptToEvaluateOnNewDocument", source=TAP)
 
+    def count_sounds(self):
+        return self.run("listen(0)[1].length")
+
     def is_silent(self):
-        return not any(self.run("listen()")[1])
+        return self.count_sounds() == 0
 
 
 def read_loop(name):
@@ -53,10 +63,14 @@ def read_loop(name):
     return [(left + right) / 2 for left, right in zip(samples[::2], samples[1::2])]
 
 
-def is_in_time(browser, loop):
-    """Whether the last second's sound is an unbroken piece of the WAV, at the picture's moment."""
-    now, heard = browser.run("listen()")
-    heard = heard[-RATE:]
+def is_in_time(browser, loop, picture=0, sounds=1):
+    """Whether that many sounds are playing, and one is this picture's."""
+    now, heard = browser.run(f"listen({picture})")
+    return len(heard) == sounds and any(leads_up_to(now, each[-RATE:], loop) for each in heard)
+
+
+def leads_up_to(now, heard, loop):
+    """Whether a second's sound is an unbroken piece of the WAV, which ends at this moment."""
     frames = sorted(range(0, RATE, 7), key=lambda frame: -abs(heard[frame]))
     return any(heard) and any(
         all(abs(heard[frame] - loop[(start + frame) % len(loop)]) < 2 for frame in frames)
@@ -115,7 +129,32 @@ def check_where_it_cannot_play(browser):
     wait_until(lambda: frames.add(browser.look()) or len(frames) > 3)
 
 
-subprocess.run([os.environ["PROGRAM"], *CAST, "--sound", "-o", "a.svg", "-w", "a.wav"], check=True)
+def check_pasted(browser, pictures):
+    """Turns each horn on, from the last to the first, and then off in the same order."""
+    print(f"with {len(pictures)} pictures pasted into one page", flush=True)
+    browser.paste(text for text, _ in pictures)
+
+    # Their clocks differ, so that even two copies of one picture sound different.
+    browser.run("document.querySelectorAll('svg').forEach((svg, index) => svg.setCurrentTime(3 * index))")
+    horns = range(len(pictures))
+    looks = lambda: [browser.look(browser.horn(index)) for index in horns]
+    off, playing = looks(), set()
+    for clicked in [*reversed(horns)] * 2:
+        browser.click_horn(clicked)
+        playing ^= {clicked}
+        wait_until(lambda: browser.count_sounds() == len(playing))
+        for index in playing:
+            wait_until(lambda: is_in_time(browser, pictures[index][1], index, len(playing)))
+        assert {index for index, look in enumerate(looks()) if look != off[index]} == playing, "the wrong horn is on"
+
+
+def make(arguments):
+    """Writes a.svg, and returns its text and its sound."""
+    subprocess.run([os.environ["PROGRAM"], *arguments, "--sound", "-o", "a.svg", "-w", "a.wav"], check=True)
+    return pathlib.Path("a.svg").read_text(), read_loop("a.wav")
+
+
 with Listener() as browser:
-    check_horn(browser, read_loop("a.wav"))
+    check_pasted(browser, [make("-n 3 -s 2 -p 1".split()), make("-n 3 -s 5 -p 2".split())])
+    check_horn(browser, make(CAST)[1])
     check_where_it_cannot_play(browser)
