@@ -156,5 +156,7 @@ def make(arguments):
 
 with Listener() as browser:
     check_pasted(browser, [make("-n 3 -s 2 -p 1".split()), make("-n 3 -s 5 -p 2".split())])
-    check_horn(browser, make(CAST)[1])
+    picture = make(CAST)
+    check_pasted(browser, [picture, picture])
+    check_horn(browser, picture[1])
     check_where_it_cannot_play(browser)
