@@ -1,7 +1,7 @@
 # Notes
 
 ## Open questions
-None.
+- Rule 17 has one known gap. If the very same picture is pasted twice, and the page hides the first copy with `display: none`, Chromium paints the second without its wall, floor, borders, grout and beam. The two have the same ids, and a silent picture has no script to change them. Closing it means redrawing all of those with no patterns or gradients. Is that wanted?
 
 ## Rules that always hold
 1. Dirt is never made or destroyed. Each tile is always in one toga or in the air.
@@ -20,6 +20,7 @@ None.
 14. A poster is the same contest, opened later: the same cast, wall, throws and length of loop, and the same lines about sitting out.
 15. A poster that's opened in a browser prints its flourish, whenever it's printed. A silent picture holds no script.
 16. A run that exits with 0 has delivered the whole picture, and any WAV whole and apart from it.
+17. A picture looks and sounds the same beside others on a web page as it does alone, and changes nothing else on the page.
 
 ## Other rules
 - A worker stomps on every footfall of his rhythm, except from his last stomp until he has lowered his splatted toga, and except for those that he sits out.

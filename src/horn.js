@@ -1,8 +1,9 @@
 // Plays the picture's WAV in time with it, while the horn is on. This uses Web Audio, since an
 // audio element leaves a gap each time that it loops. All times are in seconds.
 (() => {
-  const horn = document.getElementById('horn');
-  const picture = horn.ownerSVGElement;
+  // A web page may hold other pictures, and even copies of this one. So look only inside it.
+  const picture = document.currentScript.ownerSVGElement;
+  const horn = picture.querySelector('.horn');
 
   const FADE = 0.01;  // Starting or stopping in the middle of a sound would click without this.
   const NOTICE = 0.03;  // How far ahead a start is booked, so that it isn't late.
@@ -13,7 +14,7 @@
   let voice;  // What's playing. Its `origin` is when its loop began, by the context's clock.
 
   async function load() {
-    const text = atob(document.getElementById('wav').textContent.split(',')[1]);
+    const text = atob(picture.querySelector('metadata').textContent.split(',')[1]);
     const bytes = new Uint8Array(text.length);
     for (let at = 0; at < text.length; at++) bytes[at] = text.charCodeAt(at);
 
@@ -62,8 +63,8 @@
   function turn(on) {
     isOn = on;
     horn.setAttribute('aria-pressed', on);
-    document.getElementById('horn-on').setAttribute('display', on ? 'inline' : 'none');
-    document.getElementById('horn-off').setAttribute('display', on ? 'none' : 'inline');
+    horn.querySelector('[data-while=on]').setAttribute('display', on ? 'inline' : 'none');
+    horn.querySelector('[data-while=off]').setAttribute('display', on ? 'none' : 'inline');
     clearInterval(timer);
     if (on) timer = setInterval(keepTime, 100);
     else hush();

@@ -88,10 +88,10 @@ fn sandal(programme: Programme, side: Int) -> Html {
 }
 
 // A purple toga, a wax tablet, a laurel wreath and a nose to look down.
-fn portrait() -> Html {
+fn portrait(serial: Int) -> Html {
   robe = "M-12 -148Q-34 -140 -33 -100L-36 -18Q0 -10 31 -18Q44 -70 30 -110Q26 -140 12 -146Z"
   """
-    <path d='{robe}' fill='{purple}'/><path d='{robe}' fill='url(#grout)'/>
+    <path d='{robe}' fill='{purple}'/><path d='{robe}' fill='url(#grout-{serial})'/>
     <path d='M-22 -140Q-10 -84 34 -72M-32 -96Q-14 -54 33 -44M-33 -24Q0 -16 30 -24' fill='none' stroke='{gold}' stroke-width='5'/>
     <g transform='rotate(-18 40 -110)'><rect x='28' y='-132' width='26' height='34' rx='2' fill='#8a5a36'/>
     <rect x='32' y='-128' width='18' height='26' fill='#f7dfa0' stroke='none'/><path d='M36 -121H46M36 -115H46M36 -109H43' stroke-width='1.5'/></g>
@@ -106,7 +106,7 @@ fn portrait() -> Html {
 }
 
 // A beam from his eye to the worker whom he's looking at. It's off while he walks.
-fn gaze(programme: Programme) -> Html {
+fn gaze(programme: Programme, serial: Int) -> Html {
   all = walks(programme)
   watches = List.filled_by(all.size, index => {
     next_start = if index + 1 < all.size {
@@ -119,7 +119,7 @@ fn gaze(programme: Programme) -> Html {
   })
 
   beam: Html = """
-    <path d='M16 -176L48 -500L226 -440Z' fill='url(#beam)' stroke='none'/>
+    <path d='M16 -176L48 -500L226 -440Z' fill='url(#beam-{serial})' stroke='none'/>
     <path d='M30 -200L88 -318' stroke-width='3' stroke-dasharray='1 9'/>
     """
 
@@ -137,10 +137,10 @@ fn verdict(programme: Programme) -> Html {
   motion.shown_during(ticks(programme.beats), spans, bubble, ticks(programme.first_beat))
 }
 
-pub fn draw(programme: Programme) -> Html {
+pub fn draw(programme: Programme, serial: Int) -> Html {
   lead = ticks(programme.first_beat)
-  waddle = striding(programme, swing => [3 * swing]).transform(:rotate, portrait(), lead)
-  body: Html = "{gaze(programme)}{sandal(programme, -1)}{sandal(programme, 1)}{waddle}"
+  waddle = striding(programme, swing => [3 * swing]).transform(:rotate, portrait(serial), lead)
+  body: Html = "{gaze(programme, serial)}{sandal(programme, -1)}{sandal(programme, 1)}{waddle}"
   figure: Html = """
     <ellipse rx='44' ry='7' fill='{ink}' opacity='.18'/>
     <g stroke='{ink}' stroke-width='2'>{facing(programme).transform(:scale, body, lead)}</g>{verdict(programme)}

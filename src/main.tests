@@ -216,6 +216,12 @@ test "the old refusals come first, and then the one about the files" with scenar
   })
 }
 
+// Leaves out the number that makes each id this picture's own.
+fn without_serial(svg: Str) -> Text {
+  serial = svg.cut_text(" id='wall-").1?.cut('\'').0 else panic("the wall has an id")
+  svg.replace(serial, "")
+}
+
 test "with --sound, the same picture carries the same WAV" with scenarios {
   with_tool(() => {
     expect run_command("-r LR -r L... -o a.svg -w a.wav --sound")
@@ -228,7 +234,7 @@ test "with --sound, the same picture carries the same WAV" with scenarios {
 
     silent = run_command("-r LR -r L... -w b.wav").stdout
     expect read_file_bytes("b.wav") == read_file_bytes("a.wav")
-    expect silent == svg.cut_text("<g id='horn'").0 + "</svg>\n"
+    expect without_serial(silent) == without_serial(svg).cut_text("<g class='horn'").0 + "</svg>\n"
     expect not ["horn", "audio", "<script"].any(word => silent.contains(word))
   })
 }

@@ -1,4 +1,5 @@
 // Puts the whole animation together, from back to front.
+import fnv
 import markup
 import random
 import ./cast
@@ -15,13 +16,27 @@ import ./stains
 import ./toga
 import ./worker as figure
 
+// Returns the number that ends each of this picture's ids. An id belongs to the whole of a web page
+// that it's pasted into, so the number is a hash of all that decides the picture. Even two with the
+// same wall can't share it, since a pattern doesn't paint while the page hides its picture.
+fn serial_number(contest: Contest, has_sound: Bool, decor: random.Rng) -> Int {
+  patterns = contest.programme.rhythms.map(rhythm => rhythm.pattern())
+
+  // A number from a copy of the decor's stream stands for the seed.
+  var rng = copy decor
+  luck = rng.below(Int.max_value())
+  identity = "{patterns} {contest.throws()} {contest.programme.first_beat} {has_sound} {luck}"
+  Int(fnv.hash_64(identity) >> 1)
+}
+
 // With a WAV, the picture carries it and has a horn to play it.
 pub fn draw(contest: Contest, wav: [u8]?, edit rng: random.Rng) -> Html {
   proved require rules.are_kept(contest) and contest.programme.has_one_turn_at_a_time()
   proved require is_within_limit(contest.programme.rhythms.size, contest.programme.beats)
 
   rhythms = contest.programme.rhythms
-  patterns = scenery.patterns(edit rng)
+  serial = serial_number(contest, has_sound: wav is not none, decor: rng)
+  patterns = scenery.patterns(serial, edit rng)
   characters = cast.deal(edit rng, rhythms.size)
   feet = figure.footwork(contest)
 
@@ -30,9 +45,9 @@ pub fn draw(contest: Contest, wav: [u8]?, edit rng: random.Rng) -> Html {
     if worker > 0 { bays.push(scenery.partition(worker)) }
     bays.push("""
       <g class='bay' transform='translate({layout.tub_x(worker)} 0)'>{scenery.tub_back()}
-      {scenery.tub_front(character.name, is_home: worker == contest.home())}
+      {scenery.tub_front(character.name, is_home: worker == contest.home(), serial)}
       {score.draw(rhythms[worker], character.tunic, contest.programme.first_beat)}
-      {figure.draw(contest.programme, worker, character, feet[worker])}
+      {figure.draw(contest.programme, worker, character, feet[worker], serial)}
       {toga.draw(contest.programme, worker, character.gloat)}</g>
       """)
 
@@ -41,12 +56,12 @@ pub fn draw(contest: Contest, wav: [u8]?, edit rng: random.Rng) -> Html {
   }
 
   scene: Html = """
-    {scenery.room(rhythms.size)}
+    {scenery.room(rhythms.size, serial)}
     {bays}
     {stains.draw_others(contest)}
     {spotless_togas}
     {stains.draw_old_stain(contest)}
-    {judge.draw(contest.programme)}
+    {judge.draw(contest.programme, serial)}
     """
 
   shown = if contest.programme.is_poster() { printout.as_first_frame(scene) } else { scene }

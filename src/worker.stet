@@ -135,11 +135,11 @@ fn splash(feet: [Foot?], foot: Foot, lead: Int) -> Html {
 }
 
 // It's belted, and hitched up at both sides.
-fn tunic(character: Character) -> Html {
+fn tunic(character: Character, serial: Int) -> Html {
   outline = "M-10 364L-27 369L-24 408L-46 420Q-36 446 -14 449Q0 456 14 449Q36 446 46 420L24 408L27 369L10 364Q0 380 -10 364Z"
   """
     <g stroke='{ink}' stroke-width='2'><rect x='-9' y='352' width='18' height='26' fill='{character.skin}'/>
-    <path d='{outline}' fill='{character.tunic}'/><path d='{outline}' fill='url(#grout)'/>
+    <path d='{outline}' fill='{character.tunic}'/><path d='{outline}' fill='url(#grout-{serial})'/>
     <path d='M-15 370V405M15 370V405M-42 423Q-26 440 -8 440M42 423Q26 440 8 440' fill='none' stroke='{cream}' stroke-width='3'/>
     <rect x='-25' y='404' width='50' height='7' rx='3' fill='#8a5a36'/></g>
     """
@@ -211,7 +211,13 @@ fn face(programme: Programme, worker: Int) -> Html {
   ])
 }
 
-pub fn draw(programme: Programme, worker: Int, character: Character, feet: [Foot?]) -> Html {
+pub fn draw(
+  programme: Programme,
+  worker: Int,
+  character: Character,
+  feet: [Foot?],
+  serial: Int,
+) -> Html {
   lead = ticks(programme.first_beat)
   var legs = List<Html>(), arms = List<Html>()
   for foot in Foot.all {
@@ -221,6 +227,6 @@ pub fn draw(programme: Programme, worker: Int, character: Character, feet: [Foot
     arms.push(limb(arm_track, character.skin, width: 11, lead))
   }
 
-  body: Html = "{arms}{tunic(character)}{head(character, face(programme, worker))}"
+  body: Html = "{arms}{tunic(character, serial)}{head(character, face(programme, worker))}"
   "{legs}{swagger(feet, body, lead)}"
 }

@@ -55,7 +55,7 @@ class Browser:
 
     def paste(self, pictures, rest=""):
         """Opens a web page that has each picture's text in a box of its own, and then the rest."""
-        boxes = "".join(f"<div style='float: left; width: 280px; height: 300px'>{each}</div>" for each in pictures)
+        boxes = "".join(f"<div style='float: left; width: 216px; height: 310px'>{each}</div>" for each in pictures)
         pathlib.Path("page.html").write_text(f"<!doctype html><meta charset='utf-8'>{boxes}{rest}")
         self.open("page.html")
 

@@ -84,7 +84,9 @@ class Picture:
     def __init__(self, arguments):
         command = [os.environ["PROGRAM"], *arguments.split()]
         run = subprocess.run(command, check=True, capture_output=True, text=True)
-        root, self.warnings = on_screen(ET.fromstring(run.stdout)), run.stderr.splitlines()
+        serial = re.search(r"id='wall-(\d+)", run.stdout)[1]  # Each picture's ids are its own.
+        text = run.stdout.replace(serial, "")
+        root, self.warnings = on_screen(ET.fromstring(text)), run.stderr.splitlines()
         self.parents = {child: parent for parent in root.iter() for child in parent}
         self.depth = {element: index for index, element in enumerate(root.iter())}  # from the back
         self.animations = {
