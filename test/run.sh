@@ -51,14 +51,14 @@ refuses() {
   message=$1
   shift
   code=0
-  timeout 5 "$PROGRAM" "$@" > out 2> err || code=$?
+  (ulimit -t 1; timeout 5 "$PROGRAM" "$@") > out 2> err || code=$?
   [ "$code" = 2 ]
   [ ! -s out ]
   grep -q "$message" err
   [ ! -e a.wav ]
 }
 
-# This cast would take seconds to route.
+# This cast would take several seconds of processor time to route.
 slow="$(printf 'LR%.0s' $(seq 20000))$(printf '.%.0s' $(seq 10000))"
 refuses 'too long for sound' -r LR -r "$slow" --wav a.wav
 refuses 'different files' -r LR -r "$slow" --wav a.wav --out a.wav
