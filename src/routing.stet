@@ -127,10 +127,10 @@ fn ugliness(from: Stomp, to: Stomp, lag: Int, flight: Int) -> Int {
 
 // Offers the rival's stomp that's `lag` beats before this one, if he has one that can supply it.
 fn Stomps.offer(self, programme: Programme, to: Stomp, rival: Int, lag: Int) -> Offer? {
-  item = try @by_place.get((rival, programme.wrap(to.beat - lag)))
-  from = @all[item]
+  tile = try @by_place.get((rival, programme.wrap(to.beat - lag)))
+  from = @all[tile]
   if from.role is :toss { return none }
-  Offer { item, cost: ugliness(from, to, lag, try flight_between(from, to, lag)) }
+  Offer { tile, cost: ugliness(from, to, lag, try flight_between(from, to, lag)) }
 }
 
 // The old stain stands in for the tile that a last stomp doesn't need.
@@ -142,11 +142,11 @@ fn Stomps.toss_of(self, turn: Turn) -> Size {
 fn Stomps.sources(self, programme: Programme, index: Size, edit rng: random.Rng) -> List<Offer> {
   to = @all[index]
   if to.role is :last(turn_index) {
-    return [Offer { item: @toss_of(programme.turns[turn_index]), cost: 0 }]
+    return [Offer { tile: @toss_of(programme.turns[turn_index]), cost: 0 }]
   }
 
   var offers = List<Offer>()
-  if to.role is :plain { offers.push(Offer { item: index, cost: sitting_out_cost }) }
+  if to.role is :plain { offers.push(Offer { tile: index, cost: sitting_out_cost }) }
   for rival in rivals_in_reach(programme, to.worker) {
     // This goes back from stomp to stomp, since the rests between them may be very long.
     beats = @beats[rival]
@@ -180,7 +180,7 @@ fn Stomps.need(self, programme: Programme, index: Size) -> Need {
   for rival in rivals_in_reach(programme, to.worker) {
     least = shortest_lag(rival, to.worker)
     for lag in reverse least..least + to.since_splat - searched_to {
-      if @offer(programme, to, rival, lag) is some(offer) { arrivals.push(offer.item) }
+      if @offer(programme, to, rival, lag) is some(offer) { arrivals.push(offer.tile) }
     }
   }
 
@@ -188,7 +188,7 @@ fn Stomps.need(self, programme: Programme, index: Size) -> Need {
 }
 
 // A stomp whose tile might be had, and how much others want it.
-data Spare { item: Size, surcharge: Int }
+data Spare { tile: Size, surcharge: Int }
 
 fn is_less_wanted(a: Spare, b: Spare) -> Bool { a.surcharge < b.surcharge }
 
@@ -211,13 +211,13 @@ fn Stomps.earlier_sources(
       continue
     }
 
-    for item in @need(programme, index).arrivals {
-      spares.push(Spare { item, surcharge: market.surcharge(item) }, is_less_wanted)
+    for tile in @need(programme, index).arrivals {
+      spares.push(Spare { tile, surcharge: market.surcharge(tile) }, is_less_wanted)
     }
 
     quota = quotas[index]
     for _ in 0..quota {
-      from = @all[spares.peek()?.item else break]
+      from = @all[spares.peek()?.tile else break]
       offer = @offer(programme, to, from.worker, lag_between(programme, from, to))
         else panic("an earlier source is still in time")
       if not market.would_tempt(index, offer, margin: sitting_out_cost / 2) { break }
@@ -243,15 +243,16 @@ fn is_anyone_sitting_out(sources: [Size]) -> Bool {
 fn Stomps.assign(self, programme: Programme, patience: Int, edit rng: random.Rng) -> List<Size> {
   offers = List.filled_by(@all.size, index => @sources(programme, index, edit rng))
   var market = Market(offers, patience), quotas = List.filled(@all.size, 1)
-  while not market.has_given_up() {
-    if not is_anyone_sitting_out(market.items()) { return market.items() }
+  while market.tiles() is some(tiles) {
+    if not is_anyone_sitting_out(tiles) { return tiles }
     late = @earlier_sources(programme, market, edit quotas)
-    if late.is_empty() { return market.items() }
+    if late.is_empty() { return tiles }
+    market.spend_patience(@all.size)  // Finding those took a look at every stomp.
     market.add_offers(late)
   }
 
   needs = List.filled_by(@all.size, index => @need(programme, index))
-  supply.complete(needs, market.items_so_far())
+  supply.complete(needs, market.tiles_so_far())
 }
 
 // There's always a way: if every plain stomp is sat out, then each worker's last stomp supplies

@@ -95,17 +95,18 @@ fn most_stomps(plan: Programme) -> Int {
   buyers = footfalls.filter(footfall => not footfall.is_last)
   offers = buyers.map(to => {
     var row = List<Offer>()
-    for item, from in suppliers {
-      if from == to { row.push(Offer { item, cost: 1 }) }
-      if can_supply(from, to, plan.beats) { row.push(Offer { item, cost: 0 }) }
+    for tile, from in suppliers {
+      if from == to { row.push(Offer { tile, cost: 1 }) }
+      if can_supply(from, to, plan.beats) { row.push(Offer { tile, cost: 0 }) }
     }
 
     row
   })
 
   var played = footfalls.size
-  for buyer, item in Market(offers).items() {
-    if suppliers[item] == buyers[buyer] { played -= 1 }
+  tiles = Market(offers).tiles() else panic("its patience is endless")
+  for buyer, tile in tiles {
+    if suppliers[tile] == buyers[buyer] { played -= 1 }
   }
 
   played

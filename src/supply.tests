@@ -31,13 +31,15 @@ fn count_sat_out(tiles: [Size]) -> Int {
   List.filled_by(tiles.size, stomp => tiles[stomp] == stomp).count(is_sat_out => is_sat_out)
 }
 
-// Lists each stomp's choices in full, for the market.
-fn market_of(needs: [Need], throw_cost: Int) -> Market {
-  Market(List.filled_by(needs.size, stomp => {
-    var offers = pile(needs, stomp).map(item => Offer { item, cost: throw_cost })
-    if needs[stomp].may_sit_out { offers.push(Offer { item: stomp, cost: 1 }) }
+// Returns the tiles that the market finds, if each stomp's choices are listed for it in full.
+fn market_tiles(needs: [Need], throw_cost: Int) -> List<Size> {
+  market = Market(List.filled_by(needs.size, stomp => {
+    var offers = pile(needs, stomp).map(tile => Offer { tile, cost: throw_cost })
+    if needs[stomp].may_sit_out { offers.push(Offer { tile: stomp, cost: 1 }) }
     offers
   }))
+
+  market.tiles() else panic("its patience is endless")
 }
 
 test "as few sit out as in the market, whatever it starts from" (
@@ -45,7 +47,7 @@ test "as few sit out as in the market, whatever it starts from" (
   is_kept: [Bool; size],
 ) {
   needs = needs_of(draws)
-  worst = market_of(needs, throw_cost: 2).items()
+  worst = market_tiles(needs, throw_cost: 2)
   tiles =
     complete(needs, List.filled_by(size, at => if is_kept[at] { some(worst[at]) } else { none }))
   expect Set.of(tiles).size == size
@@ -53,7 +55,7 @@ test "as few sit out as in the market, whatever it starts from" (
     expect if tile == stomp { needs[stomp].may_sit_out } else { pile(needs, stomp).has(tile) }
   }
 
-  expect count_sat_out(tiles) == count_sat_out(market_of(needs, throw_cost: 0).items())
+  expect count_sat_out(tiles) == count_sat_out(market_tiles(needs, throw_cost: 0))
 }
 
 test "throws that leave nobody waiting are kept" {
