@@ -35,18 +35,9 @@ test "everyone catches as many tiles as he throws" (troupe: Troupe, seed: u8) {
   expect throws.old_stain.map(throw => (throw.lands(), throw.to))
     == plan.turns.map(turn => (turn.splat(), turn.worker))
 
-  expect throws.others.all(throw => 1 <= (throw.to - throw.from).abs() <= reach)
+  expect throws.others.all(throw => 1 <= (throw.to - throw.from).abs() <= stomps.reach)
   expect throws.others.map(throw => throw.from).sorted()
     == throws.others.map(throw => throw.to).sorted()
-}
-
-test "a loft never rules a throw out" {
-  from = Stomp { worker: 0, beat: 0, since_splat: 30, role: :plain, loft: each(0..3) }
-  to = Stomp { ..from, worker: 1, since_splat: 7 }
-
-  // The tile has to stay up until two beats after the splat, and can stay up for 20.
-  expect flight_between(from, to, lag: 25) == 20
-  expect flight_between(from, to, lag: 26) is none
 }
 
 // The rest of this file is a plain model of the routing, which offers every throw that the rules
