@@ -1,8 +1,16 @@
-// Finds every stomp a tile, with as few sat out as can be. Unlike the market, it takes no account
-// of how a throw looks. That leaves many ways equally good, so one pass can serve many stomps.
+// The routing's second solver. It finds every stomp a tile, with as few sat out as can be. Unlike
+// the market, it takes no account of how a throw looks. That leaves many ways equally good, so one
+// pass can serve many stomps.
 //
 // A tile has the number of the stomp that throws it. A stomp that takes its own tile is sat out,
 // which costs 1, and a throw costs nothing.
+//
+// This is the primal-dual method for the assignment problem. A stomp that's waiting for a tile is
+// served by a chain of swaps, in which it takes another's tile, that one takes a third's, and so on
+// as far as a free tile. Two steps take turns until nobody is waiting:
+// - `Supply.reprice` finds the shortest chains by Dijkstra's algorithm, and raises the surcharges
+//   until those chains have no distance.
+// - `Supply.serve` makes the swaps along as many such chains as one breadth-first search finds.
 
 // What can supply a stomp. Its pile is all of the tiles that could land in time for it.
 pub data Need {
@@ -47,19 +55,23 @@ type End = tile | pile
 
 fn is_shorter(a: Chain, b: Chain) -> Bool { a.distance < b.distance }
 
+// Dijkstra's algorithm, from all of the waiting stomps at once. A pile is a node of its own, which
+// leads to its arrivals and to the pile before it, so that its tiles needn't be listed in full.
 type Search {
   shortest: List<List<Int>>,  // by kind of end, and then by index
   frontier: Heap<Chain>,
 }
 
-// `spent` is the distance so far, less the price of the choice that's given up for this one.
+// Notes a chain to this end, if it's the shortest yet. `spent` is the distance so far, less the
+// price of the choice that's given up for this one.
 fn Search.reach(edit self, end: End, index: Size, spent: Int, price: Int) {
   if price == endless or spent + price >= @shortest[Int(end)][index] { return }
   @shortest[Int(end)][index] = spent + price
   @frontier.push(Chain { distance: spent + price, end, index }, is_shorter)
 }
 
-fn Search.leave(edit self, stomp: Size, prices: Prices, distance: Int) {
+// Carries a chain on from a stomp that's without a tile. It can sit out, or draw from its pile.
+fn Search.try_choices(edit self, stomp: Size, prices: Prices, distance: Int) {
   @reach(:tile, stomp, distance - prices.best(), prices.sitting_out)
   @reach(:pile, stomp, distance - prices.best(), prices.pile)
 }
@@ -70,12 +82,14 @@ fn Supply.reprice(edit self, waiting: [Size]) {
   prices = @prices()
   shortest = List.filled(End.all.size, List.filled(@needs.size, endless))
   var search = Search { shortest, frontier: Heap<Chain>() }, farthest = 0
-  for stomp in waiting { search.leave(stomp, prices[stomp], distance: 0) }
+  for stomp in waiting { search.try_choices(stomp, prices[stomp], distance: 0) }
   while search.frontier.pop(is_shorter) is some(Chain { distance, end, index }) {
     if distance > search.shortest[Int(end)][index] { continue }
     farthest = distance
     match end {
-      :tile => if @takers[index] is some(taker) { search.leave(taker, prices[taker], distance) }
+      :tile => if @takers[index] is some(taker) {
+        search.try_choices(taker, prices[taker], distance)
+      }
       :pile => {
         need = @needs[index]
         spent = distance - prices[index].pile
@@ -98,8 +112,9 @@ type Shelf {
   tiles: List<Size>,
   spans: List<(Size, Size)>,  // each stomp's first and last place
 
-  // A place that's still full leads to itself, and an empty one to an earlier place.
-  links: List<Size>,
+  // A union-find structure, for skipping the places that have been emptied. A place that's still
+  // full leads to itself, and an empty one to an earlier place. Place 0 stands for none left.
+  skips: List<Size>,
 }
 
 fn Supply.shelf(self, prices: [Prices]) -> Shelf {
@@ -111,20 +126,27 @@ fn Supply.shelf(self, prices: [Prices]) -> Shelf {
     spans.push((first, tiles.size))
   }
 
-  Shelf { links: List.filled_by(tiles.size + 1, place => place), tiles, spans }
+  Shelf { skips: List.filled_by(tiles.size + 1, place => place), tiles, spans }
+}
+
+// Returns the last place that's still full, at or before this one. It halves the path that it
+// follows, so that the next call is quicker.
+fn Shelf.last_full(edit self, from: Size) -> Size {
+  var place = from
+  while @skips[place] != place {
+    @skips[place] = @skips[@skips[place]]
+    place = @skips[place]
+  }
+
+  place
 }
 
 // Takes the latest tile that's left in this stomp's span, so that it won't have to lie for long.
 fn Shelf.take_latest(edit self, stomp: Size) -> Size? {
   (first, last) = @spans[stomp]
-  var place = last
-  while @links[place] != place {
-    @links[place] = @links[@links[place]]
-    place = @links[place]
-  }
-
+  place = @last_full(last)
   if place < first { return none }
-  @links[place] = place - 1
+  @skips[place] = place - 1
   @tiles[place - 1]
 }
 
@@ -161,7 +183,7 @@ fn Supply.serve(edit self, waiting: [Size]) {
   }
 }
 
-// Gives a free tile to its claimant, and his old one to its claimant, and so on down the chain.
+// Gives a free tile to its claimant, and its old one to its claimant, and so on down the chain.
 fn Supply.hand_down(edit self, free: Size, claimants: [Size?]) {
   var tile = free
   loop {
