@@ -5,19 +5,18 @@ It knows nothing of the picture's script. It taps whatever is sent to the speake
 in the WAV.
 """
 import array
-import os
 import pathlib
-import subprocess
 import time
 import wave
 
+import program
 from chromium import Browser, wait_until
 
 RATE = 24_000  # frames a second
 MOST_LAG = 0.1  # seconds
 
 # These two are busy and seldom line up, so a second of their sound can only be placed in one way.
-CAST = ["-r", "LRLLRRR", "-r", "RLLRRLRL"]
+CAST = "-r LRLLRRR -r RLLRRLRL"
 
 TAP = """
 const taps = new Map();  // by audio context
@@ -148,15 +147,15 @@ def check_pasted(browser, pictures):
         assert {index for index, look in enumerate(looks()) if look != off[index]} == playing, "the wrong horn is on"
 
 
-def make(arguments):
+def save_with_sound(arguments):
     """Writes a.svg, and returns its text and its sound."""
-    subprocess.run([os.environ["PROGRAM"], *arguments, "--sound", "-o", "a.svg", "-w", "a.wav"], check=True)
+    program.make(f"{arguments} --sound -o a.svg -w a.wav")
     return pathlib.Path("a.svg").read_text(), read_loop("a.wav")
 
 
 with Listener() as browser:
-    check_pasted(browser, [make("-n 3 -s 2 -p 1".split()), make("-n 3 -s 5 -p 2".split())])
-    picture = make(CAST)
+    check_pasted(browser, [save_with_sound("-n 3 -s 2 -p 1"), save_with_sound("-n 3 -s 5 -p 2")])
+    picture = save_with_sound(CAST)
     check_pasted(browser, [picture, picture])
     check_horn(browser, picture[1])
     check_where_it_cannot_play(browser)

@@ -12,7 +12,9 @@ import subprocess
 import tempfile
 import tty
 
-COMMAND = [os.environ["PROGRAM"], "-r", "L.R.", "-r", "LR.."]
+import program
+
+CAST = ["-r", "L.R.", "-r", "LR.."]
 REFUSAL = b"same-old-stain: the picture and the sound need different files (see --help)\n"
 STDOUT_NAMES = ["/dev/stdout", "/dev/fd/1", "/proc/self/fd/1", "link-to-stdout"]
 
@@ -51,15 +53,15 @@ def drain(source):
     return b"".join(pieces)
 
 
-def run(printed, other, picture_name, sound_name):
+def send(printed, other, picture_name, sound_name):
     """Standard output goes to `printed`, which is the program's own terminal if it's one."""
     arguments = ["--wav", sound_name, *(["-o", picture_name] if picture_name else [])]
     own = ["setsid", "--wait", "--ctty"] if os.isatty(printed.descriptor) else []
-    return subprocess.run(
-        [*own, *COMMAND, *arguments],
+    return program.run(
+        [*CAST, *arguments],
+        launcher=own,
         stdin=printed.descriptor if own else subprocess.DEVNULL,
         stdout=printed.descriptor,
-        stderr=subprocess.PIPE,
         pass_fds=[printed.descriptor, other.descriptor],
     )
 
@@ -70,7 +72,7 @@ def names(printed, other):
     return [(name, printed) for name in STDOUT_NAMES + printed.names + terminal] + [(other.names[0], other)]
 
 
-subprocess.run([*COMMAND, "-o", "a.svg", "--wav", "a.wav"], check=True)
+program.make([*CAST, "-o", "a.svg", "--wav", "a.wav"])
 picture, sound = pathlib.Path("a.svg").read_bytes(), pathlib.Path("a.wav").read_bytes()
 os.symlink("/dev/stdout", "link-to-stdout")
 
@@ -82,7 +84,7 @@ for kind, count in [("file", 8), ("pipe", 6), ("terminal", 7)]:
         picture_name, picture_place = [(None, printed), *choices][picture_at]
         sound_name, sound_place = choices[sound_at]
 
-        result = run(printed, other, picture_name, sound_name)
+        result = send(printed, other, picture_name, sound_name)
         arrived = {printed: printed.contents(), other: other.contents()}
         case = f"to a {kind}, -o {picture_name} --wav {sound_name} exits with {result.returncode}: {result.stderr}"
         if picture_place is sound_place:

@@ -3,10 +3,9 @@
 
 test/horn.py listens to such a page.
 """
-import os
 import random
-import subprocess
 
+import program
 from chromium import Browser, frozen
 
 # A page of someone else's, which has names that a picture might have thought of too.
@@ -25,10 +24,6 @@ PAGE_STATE = """[
     return element.cloneNode().outerHTML + [...style].map(name => style.getPropertyValue(name));
   }),
 ]"""
-
-
-def make(arguments):
-    return subprocess.run([os.environ["PROGRAM"], *arguments.split()], check=True, capture_output=True, text=True).stdout
 
 
 def look_at(browser, pictures, index):
@@ -85,7 +80,7 @@ with Browser() as browser:
     pages.append(["-n 3 -s 2 --sound -p 1", "-n 3 -s 5 --sound -p 2"])
     for command_lines in pages:
         print("pasting", command_lines, flush=True)
-        pictures = [make(arguments) for arguments in command_lines]
+        pictures = [program.make(arguments, text=True).stdout for arguments in command_lines]
         check_rest_of_page(browser, pictures)
         check_looks(browser, pictures)
         check_printout(browser, pictures, ["-p" in arguments for arguments in command_lines])

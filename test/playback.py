@@ -11,9 +11,10 @@ import functools
 import math
 import os
 import re
-import subprocess
 import wave
 import xml.etree.ElementTree as ET
+
+import program
 
 BEAT = 0.25  # seconds
 BAY, MARGIN, RIM, PARTITION_TOP = 240, 30, 510, 478
@@ -82,8 +83,7 @@ class Animation:
 
 class Picture:
     def __init__(self, arguments):
-        command = [os.environ["PROGRAM"], *arguments.split()]
-        run = subprocess.run(command, check=True, capture_output=True, text=True)
+        run = program.make(arguments, text=True)
         serial = re.search(r"id='wall-(\d+)", run.stdout)[1]  # Each picture's ids are its own.
         text = run.stdout.replace(serial, "")
         root, self.warnings = on_screen(ET.fromstring(text)), run.stderr.splitlines()
@@ -482,8 +482,7 @@ def check_still_pose(picture):
 
 def listen(arguments):
     """Returns the samples of each beat, left and right in turn."""
-    command = [os.environ["PROGRAM"], *arguments.split(), "--wav", "heard.wav"]
-    subprocess.run(command, check=True, capture_output=True)
+    program.make(f"{arguments} --wav heard.wav")
     with wave.open("heard.wav") as file:
         assert file.getparams()[:3] == (2, 2, FRAMES_PER_SECOND)
         assert file.getnframes() % FRAMES_PER_BEAT == 0

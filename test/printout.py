@@ -1,18 +1,17 @@
 #!/usr/bin/env python3
 """Prints posters from $PROGRAM in Chromium, and checks that the paper shows their first frame."""
-import os
 import pathlib
 import random
 import re
-import subprocess
 import time
 
+import program
 from chromium import Browser, frozen, wait_until
 
 
 def open_poster(browser, arguments):
     """Returns what its first frame looks like on paper."""
-    subprocess.run([os.environ["PROGRAM"], *arguments.split(), "-o", "poster.svg"], check=True)
+    program.make(f"{arguments} -o poster.svg")
     pathlib.Path("frozen.svg").write_text(frozen(pathlib.Path("poster.svg").read_text()))
     browser.open("frozen.svg")
     first_frame = browser.printout()

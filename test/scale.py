@@ -1,9 +1,9 @@
 #!/usr/bin/env python3
 """Checks that the time $PROGRAM takes grows about as fast as the picture that it makes."""
-import os
 import resource
-import subprocess
 import sys
+
+import program
 
 # Each larger cast loops for about 16 times as long as the smaller one. So if the time grew with the
 # square of that, each byte would take 16 times as long to make.
@@ -25,9 +25,9 @@ def shifts(beats):
 
 def seconds_per_byte(rhythms, runs):
     """This is processor time, so that other work on the machine counts for little."""
-    command = [os.environ["PROGRAM"], *(word for rhythm in rhythms for word in ("-r", rhythm))]
+    arguments = program.rhythm_options(rhythms)
     before = resource.getrusage(resource.RUSAGE_CHILDREN)
-    size = sum(len(subprocess.run(command, check=True, capture_output=True).stdout) for _ in range(runs))
+    size = sum(len(program.make(arguments).stdout) for _ in range(runs))
     after = resource.getrusage(resource.RUSAGE_CHILDREN)
     return (after.ru_utime + after.ru_stime - before.ru_utime - before.ru_stime) / size
 

@@ -4,23 +4,22 @@
 To search for a slower one, give it the number of casts to draw.
 """
 import itertools
-import os
 import random
 import re
 import resource
-import subprocess
 import sys
 import time
+
+import program
 
 MOST_SECONDS = 30  # This is processor time, so that other work on the machine counts for little.
 
 
-def make(name, rhythms):
+def time_cast(name, rhythms):
     """Returns the beats in the loop, and the total of stomps."""
-    command = [os.environ["PROGRAM"], *(word for rhythm in rhythms for word in ("-r", rhythm))]
     limit = lambda: resource.setrlimit(resource.RLIMIT_CPU, (MOST_SECONDS, MOST_SECONDS))
     start = time.monotonic()
-    run = subprocess.run(command, capture_output=True, preexec_fn=limit)
+    run = program.run(program.rhythm_options(rhythms), preexec_fn=limit)
     print(f"{name}: {time.monotonic() - start:.1f} seconds", flush=True)
     assert run.returncode >= 0, f"{name} was stopped after {MOST_SECONDS} seconds"
     assert run.returncode == 0 and run.stdout.endswith(b"</svg>\n"), run.stderr[-200:]
@@ -53,7 +52,7 @@ def draw_cast(rng):
 
 
 for seed in range(int(sys.argv[1]) if sys.argv[1:] else 4):
-    make(f"drawn cast {seed}", draw_cast(random.Random(seed)))
+    time_cast(f"drawn cast {seed}", draw_cast(random.Random(seed)))
 
 for name, rhythms, beats, stomps in [
     ("a long rest", ["LR" * 100 + "." * 200, "LRL", "LRLRLRLRLRL"], 13_200, 31_960),
@@ -61,4 +60,4 @@ for name, rhythms, beats, stomps in [
     ("a longer loop", ["LR" * 100 + "." * 200, "LRLRLRL", "LRLRLRLRLRL"], 30_800, 74_718),
     ("a change of pace", ["L......." * 432 + "LR" * 1728, "LR" * 1728 + "L.." * 1152] * 7, 6912, 57_604),
 ]:
-    assert make(name, rhythms) == (beats, stomps), f"{name} has another loop, or another total of stomps"
+    assert time_cast(name, rhythms) == (beats, stomps), f"{name} has another loop, or another total of stomps"
