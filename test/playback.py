@@ -5,248 +5,21 @@ It knows nothing of the routing. It reads where the tiles, feet, togas and judge
 animation elements alone. Then it listens to the WAV, and checks that against what it saw.
 """
 import array
-import bisect
 import collections
-import functools
 import math
 import os
-import re
 import wave
-import xml.etree.ElementTree as ET
 
 import program
+from picture import BAY, MARGIN, RIM, tub_x, watch
+from svg import BEAT, is_inside, numbers
 
-BEAT = 0.25  # seconds
-BAY, MARGIN, RIM, PARTITION_TOP = 240, 30, 510, 478
-GOLD = "#f2b632"
+PARTITION_TOP = 478
 REACH = 3  # tubs
 LONGEST_FLIGHT, SPLAT_ALONE, RESUME_AFTER = 20, 2, 7  # beats
 FANFARE_BEATS, SPLAT_BEATS = 4, 2
 POSTER_AFTER = 3  # beats
 FRAMES_PER_SECOND, FRAMES_PER_BEAT, FULL_SCALE = 24_000, 6000, 32_768
-SVG = "{http://www.w3.org/2000/svg}"
-
-# A point is a complex number.
-TRANSFORMS = {
-    "translate": lambda point, x, y: point + complex(x, y),
-    "rotate": lambda point, degrees: point * 1j ** (degrees / 90),
-    "scale": lambda point, factor: point * factor,
-}
-
-Throw = collections.namedtuple("Throw", "source target start end")
-
-
-def numbers(text):
-    return [float(word) for word in text.split()]
-
-
-@functools.lru_cache(100_000)
-def eased(spline, fraction):
-    x1, y1, x2, y2 = spline
-    curve = lambda a, b, t: 3 * a * t * (1 - t) ** 2 + 3 * b * t * t * (1 - t) + t**3
-    low, high = 0.0, 1.0
-    for _ in range(16):
-        middle = (low + high) / 2
-        low, high = (middle, high) if curve(x1, x2, middle) < fraction else (low, middle)
-    return curve(y1, y2, low)
-
-
-class Animation:
-    def __init__(self, element):
-        self.period = float(element.get("dur")[:-1])
-        self.begin = float(element.get("begin")[:-1])
-        self.times = [float(time) for time in element.get("keyTimes").split(";")]
-        self.values = [numbers(value) for value in element.get("values").split(";")]
-        splines = element.get("keySplines")
-        self.splines = splines and [tuple(numbers(spline)) for spline in splines.split(";")]
-        self.attribute, self.kind = element.get("attributeName"), element.get("type")
-
-        # A browser ignores an animation that's malformed, and one that doesn't close would jump.
-        assert self.begin <= 0 and element.get("repeatCount") == "indefinite"
-        assert self.times[0] == 0 and self.times[-1] == 1 and self.times == sorted(set(self.times))
-        assert len(self.times) == len(self.values) and self.values[0] == self.values[-1]
-        assert len({len(value) for value in self.values}) == 1
-        assert not self.splines or len(self.splines) == len(self.times) - 1
-        assert (element.get("calcMode") == "spline") == bool(self.splines)
-
-    def at(self, beat):
-        time = (beat * BEAT - self.begin) % self.period / self.period
-        index = min(bisect.bisect_right(self.times, time), len(self.times) - 1) - 1
-        before, after = self.values[index : index + 2]
-        if before == after:
-            return before
-        fraction = (time - self.times[index]) / (self.times[index + 1] - self.times[index])
-        if self.splines:
-            fraction = eased(self.splines[index], round(fraction, 6))
-        return [a + (b - a) * fraction for a, b in zip(before, after)]
-
-
-class Picture:
-    def __init__(self, arguments):
-        run = program.make(arguments, text=True)
-        serial = re.search(r"id='wall-(\d+)", run.stdout)[1]  # Each picture's ids are its own.
-        text = run.stdout.replace(serial, "")
-        root, self.warnings = on_screen(ET.fromstring(text)), run.stderr.splitlines()
-        self.parents = {child: parent for parent in root.iter() for child in parent}
-        self.depth = {element: index for index, element in enumerate(root.iter())}  # from the back
-        self.animations = {
-            self.parents[element]: Animation(element)
-            for element in root.iter()
-            if element.tag.startswith(SVG + "animate")
-        }
-
-        cast = root.find(SVG + "desc").text.split(": ")[1].split(", ")
-        self.rhythms = [entry.split()[1] for entry in cast]
-        self.tiles = marked(root, "tile")
-        [self.old_stain] = [tile for tile in self.tiles if tile.get("class") == "tile wine old"]
-        self.togas = marked(root, "toga")
-        self.cloths = [line for line in root.iter(SVG + "polyline") if self.parents[line].get("fill") == "#fff"]
-        [self.home] = [
-            worker
-            for worker, bay in enumerate(marked(root, "bay"))
-            if any(path.get("fill") == GOLD for path in bay.findall(SVG + "path"))
-        ]
-        self.legs = [
-            {"L": self.within(marked(bay, "left")[0])[0], "R": self.within(marked(bay, "right")[0])[0]}
-            for bay in marked(root, "bay")
-        ]
-        self.smirks = [marked(bay, "smirk")[0] for bay in marked(root, "bay")]
-        judge = marked(root, "judge")[0]
-        self.props = [  # all that's painted over the tiles, apart from sparks, the judge and each other
-            shape
-            for shape in root.iter()
-            if self.depth[self.tiles[0]] < self.depth[shape] < self.depth[judge]
-            and shape.tag not in (SVG + "g", SVG + "animate", SVG + "animateTransform")
-            and self.parents[shape] not in self.tiles
-            and (shape.tag, shape.get("fill")) != (SVG + "circle", GOLD)
-        ]
-        self.judge_place, self.judge_facing = self.within(judge)[:2]
-        self.beats = round(self.judge_place.period / BEAT)
-
-    def within(self, element):
-        return [self.animations[inner] for inner in element.iter() if inner in self.animations]
-
-    @functools.cache
-    def around(self, element):
-        """Returns the animations that carry an element, from the inside out."""
-        found = []
-        while element in self.parents:
-            element = self.parents[element]
-            found += [self.animations[element]] if element in self.animations else []
-        return found
-
-    def pose(self, tile, beat):
-        """Returns a tile's x, y, angle and height above its straight path."""
-        spin, arc, path = self.around(tile)  # Nothing else moves or fades it.
-        (x, y), (_, lift) = path.at(beat), arc.at(beat)
-        return x, y + lift, spin.at(beat)[0], -lift
-
-    def outline(self, shape, beat):
-        """Returns where a shape's corners are in the picture, or a path's control points."""
-        if shape.tag == SVG + "rect":
-            x, y, side = (float(shape.get(name)) for name in ("x", "y", "width"))
-            flat = [x, y, x + side, y, x + side, y + side, x, y + side]
-        elif shape.tag == SVG + "polyline":
-            flat = self.animations[shape].at(beat)
-        else:
-            flat = numbers(re.sub("[MQZ]", " ", shape.get("d")))
-
-        points = [complex(x, y) for x, y in zip(flat[::2], flat[1::2])]
-        while (shape := self.parents.get(shape)) is not None:
-            if shape.get("transform"):
-                kind, written = shape.get("transform").rstrip(")").split("(")
-                value = self.animations[shape].at(beat) if shape in self.animations else numbers(written)
-                points = [TRANSFORMS[kind](point, *value) for point in points]
-        return points
-
-    def opacity(self, shape, beat):
-        return math.prod(each.at(beat)[0] for each in self.around(shape) if each.attribute == "opacity")
-
-    def seen_against(self, worker, beat):
-        """Returns the tiles of which a corner shows against this worker's toga."""
-        toga = self.outline(self.togas[worker][0], beat)
-        seen = []
-        for tile in self.tiles:
-            if abs(self.pose(tile, beat)[0] - tub_x(worker)) > BAY / 2:
-                continue
-            corners = [corner for corner in self.outline(tile[0], beat) if is_inside(corner, toga)]
-            for cloth in self.cloths:
-                if corners and self.depth[cloth] > self.depth[tile] and self.opacity(cloth, beat) > 0.99:
-                    corners = [each for each in corners if not is_inside(each, self.outline(cloth, beat))]
-            seen += [tile] if corners else []
-        return seen
-
-    def raised(self, worker, beat):
-        return -self.around(self.togas[worker])[0].at(beat)[1]
-
-    def is_seen(self, worker, beat):
-        """Whether the worker is anywhere but squarely behind the judge."""
-        side = tub_x(worker) - self.judge_place.at(beat)[0]
-        return math.copysign(1, side) * self.judge_facing.at(beat)[0] > -0.99
-
-    def watched(self, beat):
-        """Returns the bay that's just in front of the judge."""
-        return bay_of(self.judge_place.at(beat)[0] + self.judge_facing.at(beat)[0] * BAY / 2)
-
-    @functools.cache
-    def throws(self, tile):
-        """Returns each of a tile's flights that starts in the first loop."""
-        is_flying = lambda beat: self.pose(tile, beat + 0.5)[3] > 1
-        bay_at = lambda beat: bay_of(self.pose(tile, beat)[0])
-        found = []
-        for start in range(self.beats):
-            if is_flying(start) and not is_flying(start - 1):
-                end = next(beat for beat in range(start, start + 99) if not is_flying(beat))
-                found.append(Throw(bay_at(start), bay_at(end), start, end))
-        return found
-
-    def all_throws(self):
-        return [throw for tile in self.tiles for throw in self.throws(tile)]
-
-    def last_stomp(self, worker, before):
-        return max(t.start for t in self.all_throws() if t.source == worker and t.start < before)
-
-    def stains(self, beat):
-        """Returns how many tiles lie on each toga, and checks that the rest are in the air."""
-        counts = [0] * len(self.togas)
-        for tile in self.tiles:
-            x, y, _, lift = self.pose(tile, beat)
-            assert 30 < y < 600, "a tile left the picture"
-            if lift < 1:
-                worker = bay_of(x)
-                assert abs(x - tub_x(worker)) < 70, "a tile lies beside its toga"
-                assert RIM < y + self.raised(worker, beat) < RIM + 80, "a tile lies off its toga"
-                counts[worker] += 1
-        return counts
-
-
-def marked(element, name):
-    return [inner for inner in element.iter() if name in inner.get("class", "").split()]
-
-
-def on_screen(root):
-    """Leaves out what a poster has for printing, which test/printout.py checks."""
-    for moving in marked(root, "same-old-stain-unprinted"):
-        *heading, style, _, still = root
-        assert style.text.startswith("@media print") and still.get("display") == "none"
-        root[:] = [*heading, *moving]
-    return root
-
-
-def is_inside(point, polygon):
-    crossings = 0
-    for a, b in zip(polygon, polygon[1:] + polygon[:1]):
-        if (a.imag > point.imag) != (b.imag > point.imag):
-            crossings += point.real < a.real + (b - a).real * (point - a).imag / (b - a).imag
-    return crossings % 2 == 1
-
-
-def tub_x(worker):
-    return MARGIN + BAY * worker + BAY // 2
-
-
-def bay_of(x):
-    return int(x - MARGIN) // BAY
 
 
 def check_cast(picture, arguments):
@@ -342,7 +115,7 @@ def check_nobody_idles(picture):
                 waiting.append(following)
 
 
-def check_warnings(picture):
+def check_warnings(picture, warnings):
     """Standard error names just those who play under nine tenths, with the picture's numbers."""
     expected = []
     for worker, rhythm in enumerate(picture.rhythms):
@@ -356,7 +129,7 @@ def check_warnings(picture):
                 f"same-old-stain: worker {worker + 1} ({rhythm}) plays only {stomps} of his "
                 f"{len(footfalls)} footfalls, for want of tiles"
             )
-    assert picture.warnings == expected, "the warnings aren't what the picture shows"
+    assert warnings == expected, "the warnings aren't what the picture shows"
 
 
 def check_clean_moments(picture):
@@ -388,7 +161,8 @@ def check_spotless_togas(picture):
 
 def check_nothing_else_hides(picture):
     """Whatever can hide a tile keeps within a spotless toga, and is behind the old stain."""
-    assert all(picture.depth[shape] < picture.depth[picture.old_stain] for shape in picture.props)
+    props = picture.props()
+    assert all(picture.depth[shape] < picture.depth[picture.old_stain] for shape in props)
 
     spotless = {
         beat: worker
@@ -397,7 +171,7 @@ def check_nothing_else_hides(picture):
     }
     for quarter in range(4 * picture.beats):
         beat = quarter / 4 + 0.11
-        for shape in picture.props:
+        for shape in props:
             if picture.opacity(shape, beat) > 0:
                 assert int(beat) in spotless, "tiles are hidden while no toga is spotless"
                 toga = picture.outline(picture.togas[spotless[int(beat)]][0], beat)
@@ -548,7 +322,6 @@ def check_opens_on_flourish(poster, worker):
 
 def check_opened_later(poster, picture, first):
     """The two differ only in their still poses, and in that each motion is `first` beats ahead."""
-    assert poster.warnings == picture.warnings
     for ours, theirs in zip(poster.depth, picture.depth, strict=True):
         timed = {"begin"}
         if theirs in picture.animations:
@@ -560,12 +333,13 @@ def check_opened_later(poster, picture, first):
         assert (ours.tag, ours.text) == (theirs.tag, theirs.text) and changed <= timed, "it's another contest"
 
 
-def check_posters(picture, heard, arguments):
+def check_posters(picture, warnings, heard, arguments):
     for worker in range(len(picture.togas)):
         splat = min(throw.end for throw in picture.throws(picture.old_stain) if throw.target == worker)
         first = picture.last_stomp(worker, splat) + POSTER_AFTER
         command = f"{arguments} --poster {worker + 1}"
-        poster, poster_heard = Picture(command), listen(command)
+        (poster, poster_warnings), poster_heard = watch(command), listen(command)
+        assert poster_warnings == warnings
         check_opens_on_flourish(poster, worker)
         check_still_pose(poster)
         check_opened_later(poster, picture, first)
@@ -575,7 +349,8 @@ def check_posters(picture, heard, arguments):
 
 def check_own_last_tile():
     """Nine seconds in, the tile of PRIMUS's last stomp is rising with his spotless toga."""
-    picture, beat = Picture("-n 4 -s 234"), 9 / BEAT
+    picture, _ = watch("-n 4 -s 234")
+    beat = 9 / BEAT
     [primus] = [worker for worker in range(4) if picture.raised(worker, beat) > 1]
     assert picture.stains(beat)[primus] == 0
     assert not picture.seen_against(primus, beat), "PRIMUS's spotless toga looks stained"
@@ -599,11 +374,11 @@ for arguments, rounds in [
     ("-r LR.L.R. -r LR.L.R.LR.. -r LR.L.R.LR..L.", 11),
 ]:
     print("playing", arguments, flush=True)
-    picture = Picture(arguments)
+    picture, warnings = watch(arguments)
     check_cast(picture, arguments)
     check_footfalls(picture)
     check_nobody_idles(picture)
-    check_warnings(picture)
+    check_warnings(picture, warnings)
     check_clean_moments(picture)
     check_spotless_togas(picture)
     check_nothing_else_hides(picture)
@@ -614,12 +389,12 @@ for arguments, rounds in [
     check_still_pose(picture)
     heard = listen(arguments)
     check_sound(picture, heard)
-    check_posters(picture, heard, arguments)
+    check_posters(picture, warnings, heard, arguments)
 
 # Which tiles cross a toga, and how it's waved, change with the seed.
 for seed in range(10, 30):
     arguments = f"--seed {seed} --rivals {2 + seed % 5}"
     print("watching the togas of", arguments, flush=True)
-    picture = Picture(arguments)
+    picture, _ = watch(arguments)
     check_spotless_togas(picture)
     check_nothing_else_hides(picture)
