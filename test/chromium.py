@@ -91,7 +91,7 @@ class Browser:
 
 
 def frozen(text):
-    """Leaves just the still pose, which test/playback.py shows to be the first frame."""
+    """Leaves just the still pose, which test/posters.py shows to be the first frame."""
     return re.sub("<animate[^>]*>|<style>.*?</style>|<script>.*?</script>", "", text, flags=re.DOTALL)
 
 

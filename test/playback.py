@@ -1,25 +1,18 @@
 #!/usr/bin/env python3
-"""Plays the SVGs that $PROGRAM writes, and checks the rules on what a viewer would see.
+"""Plays the SVGs that $PROGRAM writes, and checks the contest's rules on what a viewer would see.
 
-It knows nothing of the routing. It reads where the tiles, feet, togas and judge are from the
-animation elements alone. Then it listens to the WAV, and checks that against what it saw.
+It knows nothing of the routing, and has only what test/picture.py reads from the animation.
 """
-import array
 import collections
 import math
-import os
-import wave
 
-import program
+from casts import CASTS
 from picture import BAY, MARGIN, RIM, tub_x, watch
-from svg import BEAT, is_inside, numbers
+from svg import BEAT, is_inside
 
 PARTITION_TOP = 478
 REACH = 3  # tubs
 LONGEST_FLIGHT, SPLAT_ALONE, RESUME_AFTER = 20, 2, 7  # beats
-FANFARE_BEATS, SPLAT_BEATS = 4, 2
-POSTER_AFTER = 3  # beats
-FRAMES_PER_SECOND, FRAMES_PER_BEAT, FULL_SCALE = 24_000, 6000, 32_768
 
 
 def check_cast(picture, arguments):
@@ -240,113 +233,6 @@ def check_join(picture):
             later.remove(next(t for t in later if t[0] == kind and math.dist(t[1], pose) < 0.5))
 
 
-def check_still_pose(picture):
-    """A viewer that doesn't animate shows each element's own attribute."""
-    for element, animation in picture.animations.items():
-        written = element.get(animation.attribute)
-        if animation.kind:
-            kind, written = written.rstrip(")").split("(")
-            assert kind == animation.kind
-
-        # A pose is written in whole pixels, degrees or percent.
-        unit = 0.01 if animation.kind == "scale" or animation.attribute == "opacity" else 1
-        for still, moving in zip(numbers(written), animation.at(0), strict=True):
-            assert abs(still - moving) < unit, "the still pose isn't the first frame"
-
-
-def listen(arguments):
-    """Returns the samples of each beat, left and right in turn."""
-    program.make(f"{arguments} --wav heard.wav")
-    with wave.open("heard.wav") as file:
-        assert file.getparams()[:3] == (2, 2, FRAMES_PER_SECOND)
-        assert file.getnframes() % FRAMES_PER_BEAT == 0
-        beats = [array.array("h", file.readframes(FRAMES_PER_BEAT)) for _ in range(file.getnframes() // FRAMES_PER_BEAT)]
-    os.remove("heard.wav")
-    return beats
-
-
-def expected_sounds(picture):
-    """Returns what should be heard on each beat: its kind, its worker and how many beats old it is."""
-    sounds = [set() for _ in range(picture.beats)]
-    for worker, _, start, _ in picture.all_throws():
-        rhythm = picture.rhythms[worker]
-        sounds[start].add((rhythm[start % len(rhythm)], worker, 0))
-    for _, worker, _, splat in picture.throws(picture.old_stain):
-        fanfare = picture.last_stomp(worker, splat) + 1
-        assert fanfare + FANFARE_BEATS <= splat, "a fanfare runs into its splat"
-        for kind, start, beats in [("fanfare", fanfare, FANFARE_BEATS), ("splat", splat, SPLAT_BEATS)]:
-            for age in range(beats):
-                sounds[start + age].add((kind, worker, age))
-    return [frozenset(each) for each in sounds]
-
-
-def peak(samples):
-    return max(max(samples), -min(samples))
-
-
-def check_sound(picture, heard):
-    assert len(heard) == picture.beats, "the sound doesn't last one loop"
-    beats = list(zip(expected_sounds(picture), heard))
-    for sounds, samples in beats:
-        assert any(samples) == bool(sounds), "what's heard isn't what's seen"
-        if sounds and all(age == 0 for _, _, age in sounds):
-            assert peak(samples[:2]) == 0 < peak(samples[:240]), "a sound starts late or with a click"
-    assert peak(heard[0][:2]) == peak(heard[-1][-2:]) == 0, "the join clicks"
-
-    # A stomp that's lost, added or on the wrong foot would show here, however busy its beat is.
-    pairs = {(sounds, samples.tobytes()) for sounds, samples in beats}
-    assert len(pairs) == len({sounds for sounds, _ in pairs}), "beats that look alike sound different"
-    assert len(pairs) == len({samples for _, samples in pairs}), "beats that look different sound alike"
-
-    thuds = max(peak(samples) for sounds, samples in beats if all(kind in ("L", "R") for kind, _, _ in sounds))
-    for _, _, _, splat in picture.throws(picture.old_stain):
-        assert peak(heard[splat]) > thuds, "a splat is drowned"
-    assert 0.5 <= max(map(peak, heard)) / FULL_SCALE <= 0.9
-
-    # Whatever is heard alone is as far along the stereo as its worker is along the row.
-    places = sorted(
-        (worker, peak(samples[1::2]) / peak(samples[::2]))
-        for sounds, samples in beats
-        if len(sounds) == 1
-        for _, worker, _ in sounds
-    )
-    for (worker, ratio), (next_worker, next_ratio) in zip(places, places[1:]):
-        assert next_ratio < 1.05 * ratio if worker == next_worker else next_ratio > 1.2 * ratio, "a sound is misplaced"
-
-
-def check_opens_on_flourish(poster, worker):
-    assert poster.raised(worker, 0) > 250, "the toga isn't overhead"
-    assert poster.stains(0)[worker] == 0 and not poster.seen_against(worker, 0), "the toga isn't spotless"
-    assert not poster.is_seen(worker, 0), "the judge is looking"
-
-
-def check_opened_later(poster, picture, first):
-    """The two differ only in their still poses, and in that each motion is `first` beats ahead."""
-    for ours, theirs in zip(poster.depth, picture.depth, strict=True):
-        timed = {"begin"}
-        if theirs in picture.animations:
-            ahead, usual = poster.animations[ours], picture.animations[theirs]
-            lag = math.remainder(ahead.begin + first * BEAT - usual.begin, usual.period)
-            assert abs(lag) < 1e-6, "a motion opens at the wrong time"
-            timed.add(usual.attribute)
-        changed = {name for name, _ in ours.attrib.items() ^ theirs.attrib.items()}
-        assert (ours.tag, ours.text) == (theirs.tag, theirs.text) and changed <= timed, "it's another contest"
-
-
-def check_posters(picture, warnings, heard, arguments):
-    for worker in range(len(picture.togas)):
-        splat = min(throw.end for throw in picture.throws(picture.old_stain) if throw.target == worker)
-        first = picture.last_stomp(worker, splat) + POSTER_AFTER
-        command = f"{arguments} --poster {worker + 1}"
-        (poster, poster_warnings), poster_heard = watch(command), listen(command)
-        assert poster_warnings == warnings
-        check_opens_on_flourish(poster, worker)
-        check_still_pose(poster)
-        check_opened_later(poster, picture, first)
-        assert poster_heard == heard[first:] + heard[:first], "the sound doesn't open with the picture"
-        assert peak(poster_heard[0][:2]) == peak(poster_heard[-1][-2:]) == 0, "the join clicks"
-
-
 def check_own_last_tile():
     """Nine seconds in, the tile of PRIMUS's last stomp is rising with his spotless toga."""
     picture, _ = watch("-n 4 -s 234")
@@ -358,21 +244,7 @@ def check_own_last_tile():
 
 check_own_last_tile()
 
-# Each command line is followed by how many turns it gives each worker.
-for arguments, rounds in [
-    ("", 1),
-    ("--seed 2 --rivals 2", 1),
-    ("--seed -3 --rivals 6", 1),
-    ("-r LR -r LR", 1),
-    ("-r LR -r L.........", 1),
-    ("-r ..L -r ..L --seed 31", 1),
-    ("-r L..R. -r LR. -r R......", 1),
-    ("-r LR -r L..... -r L..... -r L..... -r LR", 1),
-    ("-r L...... -r LRLRLRLRLRLRLRLRLRLRLR.", 2),
-    ("-r LRLRLRLRLR. -r L.R.L.R.L.R.L", 2),
-    ("-r LR -r L.R..L. -r L..R..L.R.. -r LR.", 3),
-    ("-r LR.L.R. -r LR.L.R.LR.. -r LR.L.R.LR..L.", 11),
-]:
+for arguments, rounds in CASTS:
     print("playing", arguments, flush=True)
     picture, warnings = watch(arguments)
     check_cast(picture, arguments)
@@ -386,10 +258,6 @@ for arguments, rounds in [
     check_judge(picture)
     check_faces(picture)
     check_join(picture)
-    check_still_pose(picture)
-    heard = listen(arguments)
-    check_sound(picture, heard)
-    check_posters(picture, warnings, heard, arguments)
 
 # Which tiles cross a toga, and how it's waved, change with the seed.
 for seed in range(10, 30):
