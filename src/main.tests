@@ -41,6 +41,13 @@ test "the same seed gives the same picture, printed or saved" with scenarios {
   })
 }
 
+test "a picture's ids stay the same from one build to the next" with scenarios {
+  with_tool(() => {
+    expect serial_of(run_command("-r L.R. -r LR..").stdout) == "7149477979367226180"
+    expect serial_of(run_command("-n 3 -s 7 -p 2 --sound").stdout) == "6718153129935112182"
+  })
+}
+
 test "a wrong command line is refused" with scenarios {
   with_tool(() => {
     expect refusal("-n 1") == "--rivals: a contest needs at least 2"
@@ -216,11 +223,12 @@ test "the old refusals come first, and then the one about the files" with scenar
   })
 }
 
-// Leaves out the number that makes each id this picture's own.
-fn without_serial(svg: Str) -> Text {
-  serial = svg.cut_text(" id='wall-").1?.cut('\'').0 else panic("the wall has an id")
-  svg.replace(serial, "")
+// Returns the number that makes each id this picture's own.
+fn serial_of(svg: Str) -> Str {
+  svg.cut_text(" id='wall-").1?.cut('\'').0 else panic("the wall has an id")
 }
+
+fn without_serial(svg: Str) -> Text { svg.replace(serial_of(svg), "") }
 
 test "with --sound, the same picture carries the same WAV" with scenarios {
   with_tool(() => {

@@ -19,14 +19,20 @@ import ./worker as figure
 // Returns the number that ends each of this picture's ids. An id belongs to the whole of a web page
 // that it's pasted into, so the number is a hash of all that decides the picture. Even two with the
 // same wall can't share it, since a pattern doesn't paint while the page hides its picture.
+//
+// Any change to the text that's hashed changes every picture. So it's spelled out here, and isn't
+// left to how lists and records print, which renaming a field would change.
 fn serial_number(contest: Contest, has_sound: Bool, decor: random.Rng) -> Int {
-  patterns = contest.programme.rhythms.map(rhythm => rhythm.pattern())
+  patterns = contest.programme.rhythms.map(rhythm => "\"{rhythm.pattern()}\"").join(", ")
+  throws = contest.throws().map(throw => {
+    "Throw \{ from: {throw.from}, to: {throw.to}, stomp: {throw.stomp}, flight: {throw.flight} }"
+  })
 
   // A number from a copy of the decor's stream stands for the seed.
   var rng = copy decor
   luck = rng.below(Int.max_value())
-  identity = "{patterns} {contest.throws()} {contest.programme.first_beat} {has_sound} {luck}"
-  Int(fnv.hash_64(identity) >> 1)
+  first_beat = contest.programme.first_beat
+  Int(fnv.hash_64("[{patterns}] [{throws.join(", ")}] {first_beat} {has_sound} {luck}") >> 1)
 }
 
 // With a WAV, the picture carries it and has a horn to play it.
