@@ -1,6 +1,7 @@
 // The judge, in profile. For each turn he walks up to the worker's partition, watches him, turns
 // his back just too soon, and turns round again just too late.
 import markup
+import ./canvas { Canvas }
 import ./layout { bay, cream, gold, ink, purple }
 import ./motion { Track, ticks }
 import ./programme { Programme, Turn }
@@ -77,21 +78,21 @@ fn striding(programme: Programme, pose: fn(Int) -> List<Int>) -> Track {
   track
 }
 
-fn sandal(programme: Programme, side: Int) -> Html {
+fn sandal(programme: Programme, side: Int, canvas: Canvas) -> Html {
   foot: Html = """
     <path d='M{side * 7 - 9} -22V0H{side * 7 + 19}Q{side * 7 + 19} -9 {side * 7 + 3} -11V-22Z' fill='#eebc98'/>
     <path d='M{side * 7 - 10} 0H{side * 7 + 20}M{side * 7 + 7} -9V0' stroke='#8a5a36' stroke-width='4'/>
     """
 
   stride = striding(programme, swing => [side * swing * 13, 0])
-  stride.transform(:translate, foot, ticks(programme.first_beat))
+  stride.transform(:translate, foot, canvas)
 }
 
 // A purple toga, a wax tablet, a laurel wreath and a nose to look down.
-fn portrait(serial: Int) -> Html {
+fn portrait(canvas: Canvas) -> Html {
   robe = "M-12 -148Q-34 -140 -33 -100L-36 -18Q0 -10 31 -18Q44 -70 30 -110Q26 -140 12 -146Z"
   """
-    <path d='{robe}' fill='{purple}'/><path d='{robe}' fill='url(#grout-{serial})'/>
+    <path d='{robe}' fill='{purple}'/><path d='{robe}' fill='{canvas.fill(:grout)}'/>
     <path d='M-22 -140Q-10 -84 34 -72M-32 -96Q-14 -54 33 -44M-33 -24Q0 -16 30 -24' fill='none' stroke='{gold}' stroke-width='5'/>
     <g transform='rotate(-18 40 -110)'><rect x='28' y='-132' width='26' height='34' rx='2' fill='#8a5a36'/>
     <rect x='32' y='-128' width='18' height='26' fill='#f7dfa0' stroke='none'/><path d='M36 -121H46M36 -115H46M36 -109H43' stroke-width='1.5'/></g>
@@ -106,7 +107,7 @@ fn portrait(serial: Int) -> Html {
 }
 
 // A beam from his eye to the worker whom he's looking at. It's off while he walks.
-fn gaze(programme: Programme, serial: Int) -> Html {
+fn gaze(programme: Programme, canvas: Canvas) -> Html {
   all = walks(programme)
   watches = List.filled_by(all.size, index => {
     next_start = if index + 1 < all.size {
@@ -119,14 +120,14 @@ fn gaze(programme: Programme, serial: Int) -> Html {
   })
 
   beam: Html = """
-    <path d='M16 -176L48 -500L226 -440Z' fill='url(#beam-{serial})' stroke='none'/>
+    <path d='M16 -176L48 -500L226 -440Z' fill='{canvas.fill(:beam)}' stroke='none'/>
     <path d='M30 -200L88 -318' stroke-width='3' stroke-dasharray='1 9'/>
     """
 
-  motion.shown_during(ticks(programme.beats), watches, beam, ticks(programme.first_beat))
+  motion.shown_during(ticks(programme.beats), watches, beam, canvas)
 }
 
-fn verdict(programme: Programme) -> Html {
+fn verdict(programme: Programme, canvas: Canvas) -> Html {
   spans = programme.turns.map(turn => (ticks(turn.splat() + 2), ticks(turn.resumes())))
   words: Html = """
     <path d='M-44 -62H52Q60 -62 60 -54V-40Q60 -32 52 -32H-52Q-60 -32 -60 -40V-54L-72 -84L-44 -62Z' fill='{cream}' stroke='{ink}' stroke-width='2'/>
@@ -134,17 +135,17 @@ fn verdict(programme: Programme) -> Html {
     """
 
   bubble: Html = "<g transform='translate(104 26)'>{words}</g>"
-  motion.shown_during(ticks(programme.beats), spans, bubble, ticks(programme.first_beat))
+  motion.shown_during(ticks(programme.beats), spans, bubble, canvas)
 }
 
-pub fn draw(programme: Programme, serial: Int) -> Html {
-  lead = ticks(programme.first_beat)
-  waddle = striding(programme, swing => [3 * swing]).transform(:rotate, portrait(serial), lead)
-  body: Html = "{gaze(programme, serial)}{sandal(programme, -1)}{sandal(programme, 1)}{waddle}"
+pub fn draw(programme: Programme, canvas: Canvas) -> Html {
+  waddle = striding(programme, swing => [3 * swing]).transform(:rotate, portrait(canvas), canvas)
+  sandals = [-1, 1].map(side => sandal(programme, side, canvas))
+  body: Html = "{gaze(programme, canvas)}{sandals}{waddle}"
   figure: Html = """
     <ellipse rx='44' ry='7' fill='{ink}' opacity='.18'/>
-    <g stroke='{ink}' stroke-width='2'>{facing(programme).transform(:scale, body, lead)}</g>{verdict(programme)}
+    <g stroke='{ink}' stroke-width='2'>{facing(programme).transform(:scale, body, canvas)}</g>{verdict(programme, canvas)}
     """
 
-  "<g class='judge'>{position(programme).transform(:translate, figure, lead)}</g>"
+  "<g class='judge'>{position(programme).transform(:translate, figure, canvas)}</g>"
 }

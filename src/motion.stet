@@ -1,5 +1,6 @@
 // Looping motion, written as SVG's own animation elements.
 import markup
+import ./canvas { Canvas }
 
 pub const ticks_per_beat = 10
 const ms_per_tick = 25
@@ -109,16 +110,15 @@ fn Channel.format(self, value: [Int]) -> Text {
 
 fn seconds(tick_count: Int) -> Text { "{F64(tick_count * ms_per_tick) / 1000.0}s" }
 
-// The element has always begun by the time that the picture opens. `lead` runs it that many ticks
-// ahead.
-fn Track.animation(self, channel: Channel, lead: Int) -> Html {
+// The element has always begun by the time that the picture opens.
+fn Track.animation(self, channel: Channel, canvas: Canvas) -> Html {
   keys = @closed()
   start = keys[0].tick
   places = "{@period}".size + 2
   times = keys.map(key => (F64(key.tick - start) / F64(@period)).to_fixed(places))
 
   var tag = "<{channel.opening} dur='{seconds(@period)}' repeatCount='indefinite'"
-  tag.add(" begin='{seconds(-(lead - start).floor_mod(@period))}'")
+  tag.add(" begin='{seconds(-(canvas.first_tick - start).floor_mod(@period))}'")
   tag.add(" keyTimes='{times.join(";")}'")
   tag.add(" values='{keys.map(key => channel.format(key.value)).join(";")}'")
   if keys.any(key => key.ease != :steady) {
@@ -129,36 +129,36 @@ fn Track.animation(self, channel: Channel, lead: Int) -> Html {
   markup.any_html("{tag}/>")
 }
 
-// In the functions below, `lead` is the tick of the track that the first frame shows. They also
-// write that pose, for viewers that don't animate.
+// The functions below also write the first frame's pose, for viewers that don't animate.
 
 // Puts the content in a group that the track translates, rotates or scales.
-pub fn Track.transform(self, channel: Channel, content: Html, lead: Int) -> Html {
+pub fn Track.transform(self, channel: Channel, content: Html, canvas: Canvas) -> Html {
   require channel is :translate | :rotate | :scale
 
-  pose = "{channel.name}({channel.format(@value_at(lead))})"
-  "<g transform='{pose}'>{@animation(channel, lead)}{content}</g>"
+  pose = "{channel.name}({channel.format(@value_at(canvas.first_tick))})"
+  "<g transform='{pose}'>{@animation(channel, canvas)}{content}</g>"
 }
 
-pub fn Track.fade(self, content: Html, lead: Int) -> Html {
-  "<g opacity='{Channel.opacity.format(@value_at(lead))}'>{@animation(:opacity, lead)}{content}</g>"
+pub fn Track.fade(self, content: Html, canvas: Canvas) -> Html {
+  pose = Channel.opacity.format(@value_at(canvas.first_tick))
+  "<g opacity='{pose}'>{@animation(:opacity, canvas)}{content}</g>"
 }
 
 // Draws a line through the track's points. It takes its stroke and fill from the group around it.
-pub fn Track.polyline(self, lead: Int) -> Html {
-  pose = Channel.points.format(@value_at(lead))
-  "<polyline points='{pose}'>{@animation(:points, lead)}</polyline>"
+pub fn Track.polyline(self, canvas: Canvas) -> Html {
+  pose = Channel.points.format(@value_at(canvas.first_tick))
+  "<polyline points='{pose}'>{@animation(:points, canvas)}</polyline>"
 }
 
 // Shows the content only during these spans of ticks, which are in order.
-pub fn shown_during(period: Int, spans: [(Int, Int)], content: Html, lead: Int) -> Html {
+pub fn shown_during(period: Int, spans: [(Int, Int)], content: Html, canvas: Canvas) -> Html {
   var track = Track(period, spans[0].0 - 1, [0])
   for (start, end) in spans {
     track.shift(start - 1, start, [100], :steady)
     track.shift(end - 1, end, [0], :steady)
   }
 
-  track.fade(content, lead)
+  track.fade(content, canvas)
 }
 
 // Takes every animation out of the content, which leaves it in its first pose.

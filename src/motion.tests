@@ -25,8 +25,10 @@ test quarters {
   :smooth => [0, 14, 50, 86, 100]
 }
 
+fn opening_on(first_tick: Int) -> Canvas { Canvas { first_tick, serial: 0 } }
+
 test "a track is written with its first pose and its closing key" {
-  expect there_and_back().transform(:translate, "<rect/>", lead: 0).text()
+  expect there_and_back().transform(:translate, "<rect/>", opening_on(0)).text()
     == "<g transform='translate(75 -15)'>"
       + "<animateTransform attributeName='transform' type='translate' dur='1s'"
       + " repeatCount='indefinite' begin='-0.25s' keyTimes='0.0000;0.1250;0.3750;1.0000'"
@@ -34,27 +36,28 @@ test "a track is written with its first pose and its closing key" {
       + " keySplines='0 0 1 1;.333 .667 .667 1;0 0 1 1'/><rect/></g>"
 }
 
-test "a lead runs the track ahead" {
-  written = there_and_back().transform(:translate, "", lead: 5)
+test "a later first tick runs a transform ahead" {
+  written = there_and_back().transform(:translate, "", opening_on(5))
   expect written.text().contains("translate(100 -20)") and written.text().contains("'-0.375s'")
 }
 
-test "and a line or a fade too" {
-  line = there_and_back().polyline(lead: 5).text()
+test "a later first tick runs a line or a fade ahead" {
+  line = there_and_back().polyline(opening_on(5)).text()
   expect line.contains("points='100 -20'") and line.contains("begin='-0.375s'")
 
-  shown = shown_during(100, [(11, 20)], "", lead: 15).text()
+  shown = shown_during(100, [(11, 20)], "", opening_on(15)).text()
   expect shown.contains("opacity='1'") and shown.contains("begin='-0.125s'")
 }
 
 test "content is hidden outside its spans" {
-  written = shown_during(100, [(11, 20)], "", lead: 0)
+  written = shown_during(100, [(11, 20)], "", opening_on(0))
   expect written.text().contains("opacity='0'") and written.text().contains("values='0;1;1;0;0'")
 }
 
 test "a still has the first pose of each motion, and no animation" {
-  line = there_and_back().polyline(lead: 5)
-  moving = there_and_back().transform(:translate, shown_during(9, [(1, 5)], line, lead: 2), lead: 0)
+  line = there_and_back().polyline(opening_on(5))
+  moving = there_and_back()
+    .transform(:translate, shown_during(9, [(1, 5)], line, opening_on(2)), opening_on(0))
   expect still(moving).text()
     == "<g transform='translate(75 -15)'><g opacity='1'><polyline points='100 -20'></polyline></g></g>"
 }

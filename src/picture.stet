@@ -2,11 +2,13 @@
 import fnv
 import markup
 import random
+import ./canvas { Canvas }
 import ./cast
 import ./contest { Contest }
 import ./horn
 import ./judge
 import ./layout
+import ./motion { ticks }
 import ./printout
 import ./programme { is_within_limit }
 import ./rules
@@ -41,8 +43,12 @@ pub fn draw(contest: Contest, wav: [u8]?, edit rng: random.Rng) -> Html {
   proved require is_within_limit(contest.programme.rhythms.size, contest.programme.beats)
 
   rhythms = contest.programme.rhythms
-  serial = serial_number(contest, has_sound: wav is not none, decor: rng)
-  patterns = scenery.patterns(serial, edit rng)
+  canvas = Canvas {
+    first_tick: ticks(contest.programme.first_beat),
+    serial: serial_number(contest, has_sound: wav is not none, decor: rng),
+  }
+
+  patterns = scenery.patterns(canvas, edit rng)
   characters = cast.deal(edit rng, rhythms.size)
   feet = figure.footwork(contest)
 
@@ -51,23 +57,23 @@ pub fn draw(contest: Contest, wav: [u8]?, edit rng: random.Rng) -> Html {
     if worker > 0 { bays.push(scenery.partition(worker)) }
     bays.push("""
       <g class='bay' transform='translate({layout.tub_x(worker)} 0)'>{scenery.tub_back()}
-      {scenery.tub_front(character.name, is_home: worker == contest.home(), serial)}
-      {score.draw(rhythms[worker], character.tunic, contest.programme.first_beat)}
-      {figure.draw(contest.programme, worker, character, feet[worker], serial)}
-      {toga.draw(contest.programme, worker, character.gloat)}</g>
+      {scenery.tub_front(character.name, is_home: worker == contest.home(), canvas)}
+      {score.draw(rhythms[worker], character.tunic, canvas)}
+      {figure.draw(contest.programme, worker, character, feet[worker], canvas)}
+      {toga.draw(contest.programme, worker, character.gloat, canvas)}</g>
       """)
 
-    spotless = toga.draw_spotless(contest.programme, worker, character.gloat)
+    spotless = toga.draw_spotless(contest.programme, worker, character.gloat, canvas)
     spotless_togas.push("<g transform='translate({layout.tub_x(worker)} 0)'>{spotless}</g>")
   }
 
   scene: Html = """
-    {scenery.room(rhythms.size, serial)}
+    {scenery.room(rhythms.size, canvas)}
     {bays}
-    {stains.draw_others(contest)}
+    {stains.draw_others(contest, canvas)}
     {spotless_togas}
-    {stains.draw_old_stain(contest)}
-    {judge.draw(contest.programme, serial)}
+    {stains.draw_old_stain(contest, canvas)}
+    {judge.draw(contest.programme, canvas)}
     """
 
   shown = if contest.programme.is_poster() { printout.as_first_frame(scene) } else { scene }

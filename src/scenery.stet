@@ -1,6 +1,7 @@
 // The parts of the laundry that stay still: the enamel wall, the floor, the borders and the tubs.
 import markup
 import random
+import ./canvas { Canvas }
 import ./layout { bay, cream, gold, ink, margin, rim, terracotta, tile, tub_foot, wall_foot, water }
 
 // Mint, peach and powder blue, each in three slightly different firings.
@@ -31,7 +32,7 @@ pub table Border | path: Str {
   lozenges       | "M0 15L15 5L30 15L15 25ZM13 15H17"
 }
 
-fn wall_pattern(serial: Int, edit rng: random.Rng) -> Html {
+fn wall_pattern(canvas: Canvas, edit rng: random.Rng) -> Html {
   motif = Motif.all[rng.below(Motif.all.size)]
   first_color = rng.below(enamels.size)
   columns = bay / tile
@@ -42,51 +43,48 @@ fn wall_pattern(serial: Int, edit rng: random.Rng) -> Html {
       band = motif.band((2 * column + 1 - columns).abs() / 2, rows - 1 - row)
       firings = enamels[(first_color + band) % enamels.size]
       fill = firings[rng.below(firings.size)]
-      tiles.push(
-        "<use href='#enamel-{serial}' x='{column * tile}' y='{row * tile}' fill='{fill}'/>"
-      )
+      tiles.push(canvas.place(:enamel, column * tile, row * tile, fill))
     }
   }
 
   """
-    <g id='enamel-{serial}'><rect x='1' y='1' width='28' height='28' rx='3'/>
+    <g id='{canvas.id(:enamel)}'><rect x='1' y='1' width='28' height='28' rx='3'/>
     <path d='M5 12V7Q5 5 7 5H14' fill='none' stroke='#fff' stroke-width='2' opacity='.55'/></g>
-    <pattern id='wall-{serial}' x='{margin}' width='{bay}' height='{wall_foot}' patternUnits='userSpaceOnUse'>
+    <pattern id='{canvas.id(:wall)}' x='{margin}' width='{bay}' height='{wall_foot}' patternUnits='userSpaceOnUse'>
     <rect width='{bay}' height='{wall_foot}' fill='{cream}'/>{tiles}</pattern>
     """
 }
 
-// Defines the patterns and the gradient that the rest of the picture is filled with. Each id ends
-// in the picture's serial number.
-pub fn patterns(serial: Int, edit rng: random.Rng) -> Html {
-  wall = wall_pattern(serial, edit rng)
+// Defines the patterns and the gradient that the rest of the picture is filled with.
+pub fn patterns(canvas: Canvas, edit rng: random.Rng) -> Html {
+  wall = wall_pattern(canvas, edit rng)
   border = Border.all[rng.below(Border.all.size)]
   """
     <defs>{wall}
-    <pattern id='border-{serial}' width='30' height='30' patternUnits='userSpaceOnUse'>
+    <pattern id='{canvas.id(:border)}' width='30' height='30' patternUnits='userSpaceOnUse'>
     <rect width='30' height='30' fill='#2f6f73'/>
     <path d='{border.path}' fill='none' stroke='{cream}' stroke-width='3' stroke-linecap='square'/>
     </pattern>
-    <pattern id='floor-{serial}' width='60' height='30' patternUnits='userSpaceOnUse'>
+    <pattern id='{canvas.id(:floor)}' width='60' height='30' patternUnits='userSpaceOnUse'>
     <rect width='60' height='30' fill='#f6e6cb'/><path d='M0 15L30 0L60 15L30 30Z' fill='#ecd0aa'/>
     </pattern>
-    <pattern id='grout-{serial}' width='20' height='20' patternUnits='userSpaceOnUse'>
+    <pattern id='{canvas.id(:grout)}' width='20' height='20' patternUnits='userSpaceOnUse'>
     <path d='M0 .5H20M0 10.5H20M.5 0V10M10.5 0V10M5.5 10V20M15.5 10V20' stroke='#fff' opacity='.3'/>
     </pattern>
-    <linearGradient id='beam-{serial}' x1='0' y1='1' x2='.3' y2='0'><stop stop-color='#fff3a8' stop-opacity='.65'/>
+    <linearGradient id='{canvas.id(:beam)}' x1='0' y1='1' x2='.3' y2='0'><stop stop-color='#fff3a8' stop-opacity='.65'/>
     <stop offset='1' stop-color='#fff3a8' stop-opacity='0'/></linearGradient></defs>
     """
 }
 
-pub fn room(workers: Int, serial: Int) -> Html {
+pub fn room(workers: Int, canvas: Canvas) -> Html {
   width = layout.width(workers)
   bottom = layout.height - tile
   """
-    <rect width='{width}' height='{wall_foot}' fill='url(#wall-{serial})'/>
-    <rect y='{wall_foot}' width='{width}' height='{bottom - wall_foot}' fill='url(#floor-{serial})'/>
+    <rect width='{width}' height='{wall_foot}' fill='{canvas.fill(:wall)}'/>
+    <rect y='{wall_foot}' width='{width}' height='{bottom - wall_foot}' fill='{canvas.fill(:floor)}'/>
     <rect y='{wall_foot - 4}' width='{width}' height='8' fill='#2f6f73'/>
-    <rect width='{width}' height='{tile}' fill='url(#border-{serial})'/>
-    <rect y='{bottom}' width='{width}' height='{tile}' fill='url(#border-{serial})'/>
+    <rect width='{width}' height='{tile}' fill='{canvas.fill(:border)}'/>
+    <rect y='{bottom}' width='{width}' height='{tile}' fill='{canvas.fill(:border)}'/>
     <rect x='{width / 2 - 150}' y='{bottom}' width='300' height='{tile}' fill='#2f6f73'/>
     <text x='{width / 2}' y='{bottom + 21}' font-size='17' letter-spacing='2' fill='{cream}'>THE SAME OLD STAIN</text>
     """
@@ -118,13 +116,13 @@ pub fn tub_back() -> Html {
 }
 
 // The tub that the old stain calls home has a gold name plate.
-pub fn tub_front(name: Str, is_home: Bool, serial: Int) -> Html {
+pub fn tub_front(name: Str, is_home: Bool, canvas: Canvas) -> Html {
   outline =
     "M-98 {rim}A98 19 0 0 0 98 {rim}L86 {tub_foot - 6}Q0 {tub_foot + 10} -86 {tub_foot - 6}Z"
   plate = if is_home { gold } else { cream }
   """
     <path d='{outline}' fill='{terracotta}'/>
-    <path d='{outline}' fill='url(#grout-{serial})' stroke='{ink}' stroke-width='2'/>
+    <path d='{outline}' fill='{canvas.fill(:grout)}' stroke='{ink}' stroke-width='2'/>
     <path d='M-52 596H52V602L62 597V615L52 610V616H-52V610L-62 615V597L-52 602Z' fill='{plate}' stroke='{ink}' stroke-width='1.5'/>
     <text y='611' font-size='13' letter-spacing='1' fill='{ink}'>{name}</text>
     """

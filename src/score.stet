@@ -1,6 +1,7 @@
 // A worker's rhythm, laid in the floor before his tub as a row of tiles with a marker that keeps
 // time.
 import markup
+import ./canvas { Canvas }
 import ./layout { cream, gold, ink }
 import ./motion { Track, ticks }
 import ./rhythm { Rhythm }
@@ -20,7 +21,7 @@ fn marker(steps: Int) -> Track {
 }
 
 // Draws around x = 0.
-pub fn draw(rhythm: Rhythm, color: Str, first_beat: Int) -> Html {
+pub fn draw(rhythm: Rhythm, color: Str, canvas: Canvas) -> Html {
   var cells = List<Html>()
   for step, letter in rhythm.pattern().char_list() {
     x = step * cell
@@ -38,7 +39,7 @@ pub fn draw(rhythm: Rhythm, color: Str, first_beat: Int) -> Html {
   pointer: Html = "<path d='M9 18L15 27H3Z' fill='{gold}'/>"
   """
     <g transform='translate(0 638) scale({scale}) translate({-width / 2} 0)' font-size='12' stroke='{ink}'>
-    {cells}{marker(rhythm.steps.size).transform(:translate, pointer, ticks(first_beat))}</g>
+    {cells}{marker(rhythm.steps.size).transform(:translate, pointer, canvas)}</g>
     """
 }
 

@@ -1,5 +1,6 @@
 // The tiles of dirt. Each is one element that never fades, and that follows its circuit for ever.
 import markup
+import ./canvas { Canvas }
 import ./circuits { Circuit, Dirt }
 import ./contest { Contest }
 import ./layout { gold, ink, rim }
@@ -159,9 +160,9 @@ fn Route.of(programme: Programme, circuit: Circuit, offset_of: fn(Throw) -> (Int
   Route { path, arc, spin }
 }
 
-fn Route.carry(self, content: Html, lead: Int) -> Html {
-  spun = @spin.transform(:rotate, content, lead)
-  @path.transform(:translate, @arc.transform(:translate, spun, lead), lead)
+fn Route.carry(self, content: Html, canvas: Canvas) -> Html {
+  spun = @spin.transform(:rotate, content, canvas)
+  @path.transform(:translate, @arc.transform(:translate, spun, canvas), canvas)
 }
 
 table color(dirt: Dirt) -> Str {
@@ -178,13 +179,12 @@ fn tile(dirt: Dirt) -> Html {
 }
 
 // The old stain is larger, has a gold edge, and trails sparks.
-pub fn draw_old_stain(contest: Contest) -> Html {
+pub fn draw_old_stain(contest: Contest, canvas: Canvas) -> Html {
   route = Route.of(contest.programme, contest.old_stain, _ => (0, 0))
-  lead = ticks(contest.programme.first_beat)
   var sparks = List<Html>()
   for behind in reverse 1..=6 {
     spark: Html = "<circle r='{8 - behind}' fill='{gold}' stroke='#fff'/>"
-    sparks.push(route.carry(spark, lead - behind))
+    sparks.push(route.carry(spark, canvas.ahead(-behind)))
   }
 
   stain: Html = """
@@ -193,10 +193,10 @@ pub fn draw_old_stain(contest: Contest) -> Html {
     <path d='M-6 0V-6H0' fill='none' stroke='#fff' stroke-width='2' opacity='.55'/></g>
     """
 
-  "{sparks}{route.carry(stain, lead)}"
+  "{sparks}{route.carry(stain, canvas)}"
 }
 
-pub fn draw_others(contest: Contest) -> Html {
+pub fn draw_others(contest: Contest, canvas: Canvas) -> Html {
   programme = contest.programme
   chosen = choose_spots(contest)
   var tiles = List<Html>()
@@ -206,8 +206,8 @@ pub fn draw_others(contest: Contest) -> Html {
     })
 
     for loop_index in 0..circuit.loops {
-      lead = ticks(programme.first_beat + loop_index * programme.beats)
-      tiles.push(route.carry(tile(circuit.dirt), lead))
+      ahead = canvas.ahead(ticks(loop_index * programme.beats))
+      tiles.push(route.carry(tile(circuit.dirt), ahead))
     }
   }
 

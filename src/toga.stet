@@ -1,5 +1,6 @@
 // A toga: draped over the front of its tub, then whipped overhead, waved, splatted and lowered.
 import markup
+import ./canvas { Canvas }
 import ./cast { Gloat }
 import ./layout { gold, ink, purple, rim }
 import ./motion { Ease, Key, Track, ticks }
@@ -80,7 +81,13 @@ const star_on_cloth: (Int, Int) = (20, 545)
 
 // A star that twinkles for as long as the toga is spotless and overhead. Odd and even phases take
 // it in turns.
-fn sparkle(programme: Programme, worker: Int, place: (Int, Int), phase: Int) -> Html {
+fn sparkle(
+  programme: Programme,
+  worker: Int,
+  place: (Int, Int),
+  phase: Int,
+  canvas: Canvas,
+) -> Html {
   var twinkle = Track(ticks(programme.beats), 0, [0])
   for turn in programme.turns_of(worker) {
     twinkle.hold(ticks(turn.clean + 1))
@@ -91,10 +98,9 @@ fn sparkle(programme: Programme, worker: Int, place: (Int, Int), phase: Int) -> 
     twinkle.move(ticks(turn.splat()), [0])
   }
 
-  lead = ticks(programme.first_beat)
   star: Html = "<path d='M0 -12Q2 -2 12 0Q2 2 0 12Q-2 2 -12 0Q-2 -2 0 -12Z'/>"
   """
-    <g transform='translate({place.0} {place.1})' fill='{gold}' stroke='#fff'>{twinkle.transform(:scale, star, lead)}</g>
+    <g transform='translate({place.0} {place.1})' fill='{gold}' stroke='#fff'>{twinkle.transform(:scale, star, canvas)}</g>
     """
 }
 
@@ -107,38 +113,38 @@ fn splat() -> Html {
 }
 
 // The cloth, with its stripe and its folds.
-fn fabric(programme: Programme, worker: Int, class: Str) -> Html {
-  lead = ticks(programme.first_beat)
+fn fabric(programme: Programme, worker: Int, class: Str, canvas: Canvas) -> Html {
   """
-    <g class='{class}' fill='#fff' stroke='{ink}' stroke-width='2'>{rippling(programme, worker, cloth).polyline(lead)}</g>
-    <g fill='none' stroke='{purple}' stroke-width='5'>{rippling(programme, worker, stripe).polyline(lead)}</g>
+    <g class='{class}' fill='#fff' stroke='{ink}' stroke-width='2'>{rippling(programme, worker, cloth).polyline(canvas)}</g>
+    <g fill='none' stroke='{purple}' stroke-width='5'>{rippling(programme, worker, stripe).polyline(canvas)}</g>
     <path d='M-52 524Q-58 548 -54 572M-22 526Q-26 548 -22 570M22 526Q28 548 24 570M52 524Q58 548 54 572' fill='none' stroke='#e3e6ef' stroke-width='3'/>
     """
 }
 
 // Draws around x = 0.
-pub fn draw(programme: Programme, worker: Int, gloat: Gloat) -> Html {
+pub fn draw(programme: Programme, worker: Int, gloat: Gloat, canvas: Canvas) -> Html {
   period = ticks(programme.beats)
-  lead = ticks(programme.first_beat)
   turns = programme.turns_of(worker)
   splatted = turns.map(turn => (ticks(turn.splat()) + 1, ticks(turn.splat() + 3)))
-  stars = List.filled_by(stars_beside.size, at => sparkle(programme, worker, stars_beside[at], at))
+  stars = List.filled_by(stars_beside.size, at => {
+    sparkle(programme, worker, stars_beside[at], phase: at, canvas)
+  })
+
   content: Html = """
-    {fabric(programme, worker, class: "toga")}{stars}
-    {motion.shown_during(period, splatted, splat(), lead)}
+    {fabric(programme, worker, class: "toga", canvas)}{stars}
+    {motion.shown_during(period, splatted, splat(), canvas)}
     """
 
-  carriage(programme, worker, gloat).transform(:translate, content, lead)
+  carriage(programme, worker, gloat).transform(:translate, content, canvas)
 }
 
 // Draws the cloth again, to go in front of the tiles from when it leaves the tub until its splat.
 // It hides what's behind it, so nothing in it may reach beyond the cloth. Draws around x = 0.
-pub fn draw_spotless(programme: Programme, worker: Int, gloat: Gloat) -> Html {
-  lead = ticks(programme.first_beat)
+pub fn draw_spotless(programme: Programme, worker: Int, gloat: Gloat, canvas: Canvas) -> Html {
   turns = programme.turns_of(worker)
   held_up = turns.map(turn => (ticks(turn.clean) + grab_ticks, ticks(turn.splat()) + 1))
-  star = sparkle(programme, worker, star_on_cloth, phase: 1)
-  content: Html = "{fabric(programme, worker, class: "spotless")}{star}"
-  shown = motion.shown_during(ticks(programme.beats), held_up, content, lead)
-  carriage(programme, worker, gloat).transform(:translate, shown, lead)
+  star = sparkle(programme, worker, star_on_cloth, phase: 1, canvas)
+  content: Html = "{fabric(programme, worker, class: "spotless", canvas)}{star}"
+  shown = motion.shown_during(ticks(programme.beats), held_up, content, canvas)
+  carriage(programme, worker, gloat).transform(:translate, shown, canvas)
 }

@@ -1,6 +1,7 @@
 // A laundry worker, who faces us. He's drawn around x = 0, and `side` is 1 on the picture's right
 // and -1 on its left.
 import markup
+import ./canvas { Canvas }
 import ./cast { Character, Gloat }
 import ./contest { Contest }
 import ./layout { cream, ink, rim }
@@ -94,8 +95,8 @@ fn arm(programme: Programme, worker: Int, gloat: Gloat, side: Int) -> Track {
 }
 
 // Draws the limb twice, so that it has an outline.
-fn limb(track: Track, skin: Str, width: Int, lead: Int) -> Html {
-  line = track.polyline(lead)
+fn limb(track: Track, skin: Str, width: Int, canvas: Canvas) -> Html {
+  line = track.polyline(canvas)
   """
     <g fill='none' stroke='{ink}' stroke-width='{width + 4}'>{line}</g>
     <g fill='none' stroke='{skin}' stroke-width='{width}'>{line}</g>
@@ -103,7 +104,7 @@ fn limb(track: Track, skin: Str, width: Int, lead: Int) -> Html {
 }
 
 // The body rises and leans away from each lifted foot, and drops with the stomp.
-fn swagger(feet: [Foot?], body: Html, lead: Int) -> Html {
+fn swagger(feet: [Foot?], body: Html, canvas: Canvas) -> Html {
   start = 2 - lift_ticks
   var bob = Track(ticks(feet.size), start, [0, 0])
   var lean = Track(ticks(feet.size), start, [0, 0, hips])
@@ -117,10 +118,10 @@ fn swagger(feet: [Foot?], body: Html, lead: Int) -> Html {
     lean.move(now + 1, [0, 0, hips])
   }
 
-  bob.transform(:translate, lean.transform(:rotate, body, lead), lead)
+  bob.transform(:translate, lean.transform(:rotate, body, canvas), canvas)
 }
 
-fn splash(feet: [Foot?], foot: Foot, lead: Int) -> Html {
+fn splash(feet: [Foot?], foot: Foot, canvas: Canvas) -> Html {
   var burst = Track(ticks(feet.size), 0, [0])
   for beat, stomping in feet {
     if stomping != foot { continue }
@@ -130,16 +131,16 @@ fn splash(feet: [Foot?], foot: Foot, lead: Int) -> Html {
 
   drops: Html = "<path d='M-24 -16L-31 -24M24 -20L30 -31M38 -12L50 -20M44 -2L55 -4'/>"
   """
-    <g transform='translate({layout.foot_x(foot)} {rim}) scale({side_of(foot)} 1)' stroke='#3fa9cf' stroke-width='5'>{burst.transform(:scale, drops, lead)}</g>
+    <g transform='translate({layout.foot_x(foot)} {rim}) scale({side_of(foot)} 1)' stroke='#3fa9cf' stroke-width='5'>{burst.transform(:scale, drops, canvas)}</g>
     """
 }
 
 // It's belted, and hitched up at both sides.
-fn tunic(character: Character, serial: Int) -> Html {
+fn tunic(character: Character, canvas: Canvas) -> Html {
   outline = "M-10 364L-27 369L-24 408L-46 420Q-36 446 -14 449Q0 456 14 449Q36 446 46 420L24 408L27 369L10 364Q0 380 -10 364Z"
   """
     <g stroke='{ink}' stroke-width='2'><rect x='-9' y='352' width='18' height='26' fill='{character.skin}'/>
-    <path d='{outline}' fill='{character.tunic}'/><path d='{outline}' fill='url(#grout-{serial})'/>
+    <path d='{outline}' fill='{character.tunic}'/><path d='{outline}' fill='{canvas.fill(:grout)}'/>
     <path d='M-15 370V405M15 370V405M-42 423Q-26 440 -8 440M42 423Q26 440 8 440' fill='none' stroke='{cream}' stroke-width='3'/>
     <rect x='-25' y='404' width='50' height='7' rx='3' fill='#8a5a36'/></g>
     """
@@ -174,10 +175,9 @@ fn gaps(period: Int, spans: [(Int, Int)]) -> List<(Int, Int)> {
 
 // He frowns as he works, beams at his clean toga and is aghast at the splat. He smirks from when he
 // tosses the old stain until the toga that it hits is back in its tub.
-fn face(programme: Programme, worker: Int) -> Html {
+fn face(programme: Programme, worker: Int, canvas: Canvas) -> Html {
   turns = programme.turns_of(worker)
   period = ticks(programme.beats)
-  lead = ticks(programme.first_beat)
   side = if worker == 0 { 1 } else { -1 }
   working: Html = """
     <path d='M-16 -9L-5 -6M16 -9L5 -6M-7 15Q0 12 8 14'/><path d='M-10 -1V1M10 -1V1' stroke-width='5'/>
@@ -204,10 +204,10 @@ fn face(programme: Programme, worker: Int) -> Html {
     .map(turn => (ticks(turn.toss), ticks(turn.lowers() + 1)))
   works = gaps(period, (beams + gapes + smirks).sorted()).filter(((start, end)) => start < end)
   Html.join([
-    motion.shown_during(period, works, working, lead),
-    motion.shown_during(period, beams, beaming, lead),
-    motion.shown_during(period, gapes, aghast, lead),
-    motion.shown_during(period, smirks, smirking, lead),
+    motion.shown_during(period, works, working, canvas),
+    motion.shown_during(period, beams, beaming, canvas),
+    motion.shown_during(period, gapes, aghast, canvas),
+    motion.shown_during(period, smirks, smirking, canvas),
   ])
 }
 
@@ -216,17 +216,16 @@ pub fn draw(
   worker: Int,
   character: Character,
   feet: [Foot?],
-  serial: Int,
+  canvas: Canvas,
 ) -> Html {
-  lead = ticks(programme.first_beat)
   var legs = List<Html>(), arms = List<Html>()
   for foot in Foot.all {
-    leg_limb = limb(leg(programme, worker, feet, foot), character.skin, width: 14, lead)
-    legs.push("{splash(feet, foot, lead)}<g class='leg {foot.name}'>{leg_limb}</g>")
+    leg_limb = limb(leg(programme, worker, feet, foot), character.skin, width: 14, canvas)
+    legs.push("{splash(feet, foot, canvas)}<g class='leg {foot.name}'>{leg_limb}</g>")
     arm_track = arm(programme, worker, character.gloat, side_of(foot))
-    arms.push(limb(arm_track, character.skin, width: 11, lead))
+    arms.push(limb(arm_track, character.skin, width: 11, canvas))
   }
 
-  body: Html = "{arms}{tunic(character, serial)}{head(character, face(programme, worker))}"
-  "{legs}{swagger(feet, body, lead)}"
+  body: Html = "{arms}{tunic(character, canvas)}{head(character, face(programme, worker, canvas))}"
+  "{legs}{swagger(feet, body, canvas)}"
 }
