@@ -25,4 +25,5 @@ pub const cream = "#fffaf0"
 pub const gold = "#f2b632"
 pub const terracotta = "#c8623f"
 pub const purple = "#8a4aa0"
+pub const teal = "#2f6f73"
 pub const water = "#6fc3dc"

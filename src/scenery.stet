@@ -2,7 +2,9 @@
 import markup
 import random
 import ./canvas { Canvas }
-import ./layout { bay, cream, gold, ink, margin, rim, terracotta, tile, tub_foot, wall_foot, water }
+import ./layout {
+  bay, cream, gold, ink, margin, rim, teal, terracotta, tile, tub_foot, wall_foot, water,
+}
 
 // Mint, peach and powder blue, each in three slightly different firings.
 const enamels: List<List<Text>> = [
@@ -62,7 +64,7 @@ pub fn patterns(canvas: Canvas, edit rng: random.Rng) -> Html {
   """
     <defs>{wall}
     <pattern id='{canvas.id(:border)}' width='30' height='30' patternUnits='userSpaceOnUse'>
-    <rect width='30' height='30' fill='#2f6f73'/>
+    <rect width='30' height='30' fill='{teal}'/>
     <path d='{border.path}' fill='none' stroke='{cream}' stroke-width='3' stroke-linecap='square'/>
     </pattern>
     <pattern id='{canvas.id(:floor)}' width='60' height='30' patternUnits='userSpaceOnUse'>
@@ -82,10 +84,10 @@ pub fn room(workers: Int, canvas: Canvas) -> Html {
   """
     <rect width='{width}' height='{wall_foot}' fill='{canvas.fill(:wall)}'/>
     <rect y='{wall_foot}' width='{width}' height='{bottom - wall_foot}' fill='{canvas.fill(:floor)}'/>
-    <rect y='{wall_foot - 4}' width='{width}' height='8' fill='#2f6f73'/>
+    <rect y='{wall_foot - 4}' width='{width}' height='8' fill='{teal}'/>
     <rect width='{width}' height='{tile}' fill='{canvas.fill(:border)}'/>
     <rect y='{bottom}' width='{width}' height='{tile}' fill='{canvas.fill(:border)}'/>
-    <rect x='{width / 2 - 150}' y='{bottom}' width='300' height='{tile}' fill='#2f6f73'/>
+    <rect x='{width / 2 - 150}' y='{bottom}' width='300' height='{tile}' fill='{teal}'/>
     <text x='{width / 2}' y='{bottom + 21}' font-size='17' letter-spacing='2' fill='{cream}'>THE SAME OLD STAIN</text>
     """
 }
