@@ -4,10 +4,11 @@ import io
 import markup
 import random
 import unix { Terminal }
-import ./contest { Contest }
+import ./contest
+import ./lineup
 import ./picture
 import ./programme { NoSuchWorker, TooLarge, size_limit }
-import ./rhythm { Rhythm, RhythmError }
+import ./rhythm { RhythmError }
 import ./rules
 import ./soundtrack { TooLong, most_beats }
 import ./tally
@@ -91,38 +92,6 @@ fn Options.names_one_file(self) -> Bool {
   out.display() == sound.display() or (lead_to_one_file(out, sound) catch _ { false })
 }
 
-// The given rhythms go to the workers on the left, and the seed deals the rest.
-fn choose_rhythms(options: Options, edit rng: random.Rng) -> List<Rhythm> {
-  // A huge crowd is refused before it's dealt. Its loop would have a beat for each worker at least.
-  claim before rhythm.deal(_, count) {
-    count <= 0 or programme.is_within_limit(count, beats: count)
-  }
-
-  given = options.rhythms.map(pattern => rhythm.parse(pattern))
-  usual = if given.is_empty() { 3 + rng.below(3) } else { max(given.size, 2) }
-  workers = options.rivals?.count else usual
-  programme.check_crowd(workers)
-  match given {
-    [] if workers == 2 => rhythm.deal_pair(edit rng)
-    [only] if workers == 2 => [only, rhythm.deal_rival(edit rng, only)]
-    else => given + rhythm.deal(edit rng, workers - given.size)
-  }
-}
-
-// Returns a line for each worker who sits out too much of his rhythm to go unmentioned.
-fn shortfalls(staged: Contest) -> List<Text> {
-  var lines = List<Text>()
-  for worker, count in tally.of_workers(staged) {
-    if not count.falls_short() { continue }
-    who = "worker {worker + 1} ({staged.programme.rhythms[worker].pattern()})"
-    lines.push(
-      "{who} plays only {count.stomps} of his {count.footfalls} footfalls, for want of tiles"
-    )
-  }
-
-  lines
-}
-
 // `wav` is none unless sound was asked for.
 data Animation { svg: Text, wav: List<u8>?, warnings: List<Text> }
 
@@ -138,7 +107,7 @@ fn animate(options: Options, has_one_file: Bool) -> Animation uses markup.any_ht
   }
 
   var play = random.stream(options.seed, 0), decor = random.stream(options.seed, 1)
-  rhythms = choose_rhythms(options, edit play)
+  rhythms = lineup.choose(options.rhythms, options.rivals?.count, edit play)
   var plan = contest.schedule(rhythms, edit play)
   if has_one_file { fail SameFile {} }
   if options.wants_sound() { soundtrack.check_length(plan) }
@@ -150,7 +119,7 @@ fn animate(options: Options, has_one_file: Bool) -> Animation uses markup.any_ht
   Animation {
     svg: picture.draw(staged, carried, edit decor).xml(),
     wav: recording,
-    warnings: shortfalls(staged),
+    warnings: tally.warnings(staged),
   }
 }
 

@@ -1,4 +1,4 @@
-// How much of his rhythm each worker gets to play.
+// How much of his rhythm each worker gets to play, and the warnings about those who play little.
 import ./contest { Contest, flourishing_beats }
 import ./programme { Programme }
 import ./rules
@@ -8,7 +8,7 @@ import ./rules
 pub data Tally { stomps: Int, footfalls: Int }
 
 // Whether he plays less than nine tenths of them.
-pub fn Tally.falls_short(self) -> Bool { 10 * @stomps < 9 * @footfalls }
+fn Tally.falls_short(self) -> Bool { 10 * @stomps < 9 * @footfalls }
 
 // Returns the beats of one loop on which a worker has a footfall, and his toga under him.
 fn footfalls_of(programme: Programme, worker: Int) -> Set<Int> {
@@ -43,4 +43,18 @@ pub fn of_workers(contest: Contest) -> List<Tally> {
     stomps: throws.count(throw => throw.from == worker),
     footfalls: footfalls_of(contest.programme, worker).size,
   })
+}
+
+// Returns a line for each worker who sits out too much of his rhythm to go unmentioned.
+pub fn warnings(contest: Contest) -> List<Text> {
+  var lines = List<Text>()
+  for worker, tally in of_workers(contest) {
+    if not tally.falls_short() { continue }
+    who = "worker {worker + 1} ({contest.programme.rhythms[worker].pattern()})"
+    lines.push(
+      "{who} plays only {tally.stomps} of his {tally.footfalls} footfalls, for want of tiles"
+    )
+  }
+
+  lines
 }
