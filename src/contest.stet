@@ -32,7 +32,7 @@ pub type Foul =
   | old_stain_upstaged
 
 // Plans the loop and its turns. That's quick, whereas staging them can take many seconds.
-pub fn schedule(take rhythms: List<Rhythm>, edit rng: random.Rng) -> Programme {
+pub fn schedule(take rhythms: List<Rhythm>, edit rng: random.Rng) -> Programme uses nothing {
   claim if succeeds { result.rhythms == old rhythms }
   claim if succeeds { result.first_beat == 0 }
   claim if succeeds { programme.is_within_limit(result.rhythms.size, result.beats) }

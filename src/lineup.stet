@@ -4,7 +4,7 @@ import ./programme
 import ./rhythm { Rhythm }
 
 // The given rhythms go to the workers on the left, and the seed deals the rest.
-pub fn choose(patterns: [Text], rivals: Int?, edit rng: random.Rng) -> List<Rhythm> {
+pub fn choose(patterns: [Text], rivals: Int?, edit rng: random.Rng) -> List<Rhythm> uses nothing {
   // A huge crowd is refused before it's dealt. Its loop would have a beat for each worker at least.
   claim before rhythm.deal(_, count) {
     count <= 0 or programme.is_within_limit(count, beats: count)

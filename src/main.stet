@@ -1,13 +1,13 @@
 import cli
-import file_details
 import io
 import markup
 import random
 import unix { Terminal }
 import ./contest
 import ./lineup
+import ./outputs { SameFile }
 import ./picture
-import ./programme { NoSuchWorker, TooLarge, size_limit }
+import ./programme { NoSuchWorker, Programme, TooLarge, size_limit }
 import ./rhythm { RhythmError }
 import ./rules
 import ./soundtrack { TooLong, most_beats }
@@ -62,42 +62,15 @@ Options is cli.Cli {
 
 fn Options.wants_sound(self) -> Bool { @sound or @wav is not none }
 
-// The picture and the sound would be written to one place.
-type SameFile {}
+// The sound as a WAV, and where to save it if that was asked for.
+data Recording { wav: List<u8>, file: cli.File? }
 
-// /dev/tty stands for the terminal, but isn't the same file as it.
-fn unalias(path: Path) -> Path {
-  if Terminal.is_terminal(:output) and io.is_same_file(path, "/dev/tty") {
-    "/dev/stdout"
-  } else {
-    path
-  }
-}
+data Animation { svg: Text, recording: Recording?, warnings: List<Text> }
 
-// Whether saving to each would write one file, which needn't exist yet.
-fn lead_to_one_file(first: Path, second: Path) -> Bool {
-  // This comes before the links are resolved, since a link to a pipe leads to no path.
-  if io.is_same_file(unalias(first), unalias(second)) { return true }
-
-  a = file_details.resolve_link(first)
-  b = file_details.resolve_link(second)
-  io.is_within(a, b) and io.is_within(b, a)
-}
-
-fn Options.names_one_file(self) -> Bool {
-  sound = @wav?.path() else return false
-  out: Path = @out?.path() else "/dev/stdout"
-
-  // A path that can't be followed can't be written either, and that's reported when it's tried.
-  out.display() == sound.display() or (lead_to_one_file(out, sound) catch _ { false })
-}
-
-// `wav` is none unless sound was asked for.
-data Animation { svg: Text, wav: List<u8>?, warnings: List<Text> }
-
-// The decor has its own stream, so that a change of rhythm doesn't redecorate the laundry. With
-// no clock or Random to use, the same options always give the same picture and sound.
-fn animate(options: Options, has_one_file: Bool) -> Animation uses markup.any_html {
+// Makes every refusal first, in the order that NOTES.md gives, since what follows can take seconds.
+// It looks at files only to refuse, and has no clock or Random to use. So the same options always
+// give the same picture and sound.
+fn prepare(options: Options) -> Animation uses files.read, Terminal, markup.any_html {
   claim before picture.draw(drawn, _, _) {
     match options.poster {
       some(poster) => drawn.programme.opens_on_first_turn_of(poster.count - 1)
@@ -106,36 +79,45 @@ fn animate(options: Options, has_one_file: Bool) -> Animation uses markup.any_ht
     }
   }
 
-  var play = random.stream(options.seed, 0), decor = random.stream(options.seed, 1)
+  var play = random.stream(options.seed, 0)
   rhythms = lineup.choose(options.rhythms, options.rivals?.count, edit play)
   var plan = contest.schedule(rhythms, edit play)
-  if has_one_file { fail SameFile {} }
+  if options.wav is some(file) { outputs.refuse_same_file(options.out?.path(), file.path()) }
   if options.wants_sound() { soundtrack.check_length(plan) }
   if options.poster is some(poster) { plan.open_on(worker: poster.count - 1) }
+  animate(plan, options, edit play)
+}
+
+// The decor has its own stream, so that a change of rhythm doesn't redecorate the laundry.
+fn animate(take plan: Programme, options: Options, edit play: random.Rng) -> Animation
+    uses markup.any_html {
+  proved require programme.is_within_limit(plan.rhythms.size, plan.beats)
+  proved require plan.has_one_turn_at_a_time()
+  proved require not options.wants_sound() or plan.beats <= most_beats
 
   staged = contest.stage(plan, edit play)
-  recording = if options.wants_sound() { some(wav.encode(soundtrack.record(staged))) } else { none }
-  carried = if options.sound { recording } else { none }
-  Animation {
-    svg: picture.draw(staged, carried, edit decor).xml(),
-    wav: recording,
-    warnings: tally.warnings(staged),
+  var decor = random.stream(options.seed, 1), recording: Recording? = none
+  if options.wants_sound() {
+    recording = Recording { wav: wav.encode(soundtrack.record(staged)), file: options.wav }
   }
+
+  carried: [u8]? = if options.sound and recording is some(made) { made.wav } else { none }
+  svg = picture.draw(staged, carried, edit decor).xml()
+  Animation { svg, recording, warnings: tally.warnings(staged) }
 }
 
 // The sound goes first, so that there's no picture if it can't be saved.
-fn write(animation: Animation, options: Options) {
-  if options.wav is some(file) {
-    recording = animation.wav else panic("sound was asked for")
-    io.save_or_print(file.path(), add => add(recording))
+fn write(animation: Animation, out: cli.File?) {
+  if animation.recording is some(recording) and recording.file is some(file) {
+    io.save_or_print(file.path(), add => add(recording.wav))
   }
 
-  io.save_or_print(options.out?.path(), add => add(animation.svg))
+  io.save_or_print(out?.path(), add => add(animation.svg))
 }
 
 fn main() -> u8 {
   options = cli.read<Options>("same-old-stain") catch e { return cli.report(e) }
-  animation = animate(options, options.names_one_file()) catch e {
+  animation = prepare(options) catch e {
     return cli.report(cli.invalid("same-old-stain", match e {
       RhythmError(problem) => problem.message
       TooLarge(_) => "too large: workers times beats in the loop may be at most {size_limit}"
@@ -145,7 +127,7 @@ fn main() -> u8 {
     }))
   }
 
-  write(animation, options) catch e { return io.report(1, "same-old-stain: {e}") }
+  write(animation, options.out) catch e { return io.report(1, "same-old-stain: {e}") }
   for warning in animation.warnings { io.print_error("same-old-stain: {warning}") }
   0
 }

@@ -89,7 +89,7 @@ pub fn Programme.is_poster(self) -> Bool { @first_beat != 0 }
 pub data NoSuchWorker { workers: Int }
 
 // Opens the loop on this worker's first flourish.
-pub fn Programme.open_on(edit self, worker: Int) {
+pub fn Programme.open_on(edit self, worker: Int) uses nothing {
   require worker >= 0
   proved require @has_one_turn_at_a_time()
   claim succeeds == (worker < @rhythms.size)

@@ -10,7 +10,7 @@ pub const most_beats = 2400
 
 pub type TooLong {}
 
-pub fn check_length(programme: Programme) {
+pub fn check_length(programme: Programme) uses nothing {
   claim succeeds == (programme.beats <= 2400)
 
   if programme.beats > most_beats { fail TooLong {} }
