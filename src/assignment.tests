@@ -48,7 +48,7 @@ test "no other assignment is cheaper" (costs: [[u8?; 5]; 5]) {
   expect_cheapest(offers, Market(offers))
 }
 
-test "nor is one if the offers come late" (costs: [[u8?; 5]; 5]) {
+test "no other assignment is cheaper, even if the offers come late" (costs: [[u8?; 5]; 5]) {
   offers = offers_at(costs)
   var market = Market(List.filled_by(5, stomp => offers[stomp].filter(each => each.tile == stomp)))
   loop {

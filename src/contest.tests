@@ -6,13 +6,13 @@ test "any troupe can be staged" (troupe: Troupe, seed: u8) {
   expect contest_of(troupe.rhythms(), seed).foul() is none
 }
 
-test "so can the most lopsided ones" {
+test "the most lopsided troupes can be staged" {
   slow = "L" + ".".repeat(each(1, 9, 40))
   patterns = each("LR {slow}", "{slow} {slow}", "{slow} LR {slow}", "LR LR LR LR {slow}")
   expect staged(patterns).foul() is none
 }
 
-test "so can one that the market gives up on" (troupe: Troupe, seed: u8, patience: u8) {
+test "a troupe that the market gives up on can be staged" (troupe: Troupe, seed: u8, patience: u8) {
   plan = programme.plan(troupe.rhythms(), troupe.opening())
   var rng = random.new(seed)
   throws = routing.route(plan, edit rng, patience)

@@ -1,6 +1,8 @@
 import ./samples { Troupe }
 
-test "he has his back to each flourish, and faces the worker before and after" (troupe: Troupe) {
+test "the judge has his back to each flourish, and faces the worker before and after" (
+  troupe: Troupe,
+) {
   plan = programme.plan(troupe.rhythms(), troupe.opening())
   places = position(plan)
   scales = facing(plan)
@@ -18,7 +20,7 @@ test "he has his back to each flourish, and faces the worker before and after" (
   }
 }
 
-test "he never walks backward" (troupe: Troupe) {
+test "the judge never walks backward" (troupe: Troupe) {
   plan = programme.plan(troupe.rhythms(), troupe.opening())
   scales = facing(plan)
   for walk in walks(plan) {

@@ -115,20 +115,24 @@ test "nobody sits out a footfall that he could have played" (troupe: Troupe, see
   expect stomps_made(plan, seed) == most_stomps(plan)
 }
 
-test "nor if the market gives up, at any point" (troupe: Troupe, seed: u8, patience: u8) {
+test "no more footfalls are sat out if the market gives up, at any point" (
+  troupe: Troupe,
+  seed: u8,
+  patience: u8,
+) {
   set_time_limit(120s)
   plan = programme.plan(troupe.rhythms(), troupe.opening())
   expect stomps_made(plan, seed, Int(patience).pow(2) / 16) == most_stomps(plan)
 }
 
-test "nor if it takes a deep pile, a long flight or several rounds" {
+test "no footfall is sat out that a deep pile, a long flight or several rounds could supply" {
   patterns = each("LR LR", "..L ..L", "LL RLRRRRLRRLLRLLLL", "LRLRLRLRLR. L.R.L.R.L.R.L")
   plan = programme.plan(rhythms_of(patterns), each(0, 1))
   patience = each(0, 300, usual_patience)
   expect stomps_made(plan, seed: each(0..3), patience) == most_stomps(plan)
 }
 
-test "nor if a tile has to lie for as long as the limit allows" {
+test "no footfall is sat out whose tile could lie for as long as the limit allows" {
   slow = each("LR" + ".".repeat(9998), "LR".repeat(10) + ".".repeat(12_480))
   plan = programme.plan(rhythms_of("{slow} {slow}"), 0)
   expect plan.beats == 50_000
