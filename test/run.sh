@@ -2,6 +2,23 @@
 # Runs the built program, $PROGRAM, in an empty folder.
 set -eu
 
+# Takes part of a message, and the arguments that should be refused with it at once.
+complains() {
+  message=$1
+  shift
+  code=0
+  (ulimit -t 1; timeout 5 "$PROGRAM" "$@") 2> err || code=$?
+  [ "$code" = 2 ]
+  grep -q "$message" err
+  [ ! -e a.wav ]
+}
+
+# Also sends standard output to the file `out`, and checks that nothing was printed.
+refuses() {
+  complains "$@" > out
+  [ ! -s out ]
+}
+
 "$PROGRAM" --help | grep -q -- --rhythm
 "$PROGRAM" --help | grep -q -- --wav
 "$PROGRAM" --help | grep -q -- --sound
@@ -11,10 +28,7 @@ set -eu
 "$PROGRAM" --seed 3 --out saved.svg
 cmp printed.svg saved.svg
 
-code=0
-"$PROGRAM" --rivals 1 2> err || code=$?
-[ "$code" = 2 ]
-grep -q 'at least 2' err
+refuses 'at least 2' --rivals 1
 
 # A picture that can't be printed gets no line about sitting out.
 code=0
@@ -25,18 +39,16 @@ code=0
 # These are far more workers than a screen can show, and as many as the limit allows.
 "$PROGRAM" --rivals 57 --out crowd.svg
 [ "$(grep -c "class='bay'" crowd.svg)" = 57 ]
-"$PROGRAM" --rivals 57 --poster 57 --out poster.svg
+"$PROGRAM" --rivals 57 --poster 57 --out poster.svg > out
+[ ! -s out ]
+[ "$(tail -n 1 poster.svg)" = "</svg>" ]
 [ "$(grep -c "class='bay'" poster.svg)" = $((2 * 57)) ]  # on screen, and on paper
 "$PROGRAM" $(yes -- '-r L.......' | head -50) --out crowd.svg
 [ "$(grep -c "class='bay'" crowd.svg)" = 50 ]
 
 # A refusal comes at once, and leaves the file alone.
 for rivals in 58 1000000000000; do
-  code=0
-  timeout 5 "$PROGRAM" --rivals $rivals --out saved.svg > out 2> err || code=$?
-  [ "$code" = 2 ]
-  [ ! -s out ]
-  grep -q 'too large' err
+  refuses 'too large' --rivals $rivals --out saved.svg
   cmp printed.svg saved.svg
 done
 
@@ -45,18 +57,6 @@ done
 [ "$(wc -c < a.wav)" -eq $((44 + 2400 * 6000 * 4)) ]
 grep -o 'base64,[^<]*' a.svg | cut -d, -f2 | base64 -d | cmp - a.wav
 rm a.svg a.wav
-
-# Takes part of a message, and the arguments that should be refused with it at once.
-refuses() {
-  message=$1
-  shift
-  code=0
-  (ulimit -t 1; timeout 5 "$PROGRAM" "$@") > out 2> err || code=$?
-  [ "$code" = 2 ]
-  [ ! -s out ]
-  grep -q "$message" err
-  [ ! -e a.wav ]
-}
 
 # This cast would take several seconds of processor time to route.
 slow="$(printf 'LR%.0s' $(seq 20000))$(printf '.%.0s' $(seq 10000))"
@@ -71,11 +71,9 @@ for picture in "$PWD/a.wav" here/a.wav link.svg; do
   refuses 'different files' --wav a.wav --out "$picture"
 done
 
-# Nor can the sound go where the picture is printed.
+# The sound can't go where the picture is printed.
 refuses 'different files' --wav out
 refuses 'different files' -n 3 --sound -w /dev/fd/1
 echo kept > keep
-code=0
-"$PROGRAM" --wav keep >> keep 2> err || code=$?
-[ "$code" = 2 ]
+complains 'different files' --wav keep >> keep
 [ "$(cat keep)" = kept ]
