@@ -13,15 +13,13 @@ pub fn Circuit.leaves_after(self, index: Int, beats: Int) -> Int {
   if @throws.get(index + 1) is some(next) { next.stomp } else { @throws[0].stomp + @loops * beats }
 }
 
-// A throw's arrival in a tub or its departure from one. The time is counted from a moment when the
-// tub is empty, so that no tile leaves before it has come.
+// A throw's arrival in a tub or its departure from one. The time is counted from the beat when the
+// tub is empty.
 data Visit { time: Int, throw: Size }
 data Tub { arrivals: List<Visit> = [], departures: List<Visit> = [] }
 
 fn tubs_of(programme: Programme, throws: [Throw]) -> List<Tub> {
-  var empty_at = List.filled(programme.rhythms.size, 0)
-  for turn in programme.turns { empty_at[turn.worker] = turn.splat() }
-
+  empty_at = programme.empty_tub_beats()
   var tubs = List.filled(programme.rhythms.size, Tub {})
   for index, throw in throws {
     lands = programme.wrap(throw.lands() - empty_at[throw.to])

@@ -120,7 +120,8 @@ fn Contest.tiles_carry_on(self) -> Bool {
   @circuits().all(circuit => carries_on(circuit, @programme.beats))
 }
 
-// Returns each worker and beat at which his toga is out of his tub.
+// Returns each worker and beat at which he's flourishing, and so can't stomp. That's from after his
+// last stomp until he resumes.
 pub fn flourishing_beats(turns: [Turn]) -> Set<(Int, Int)> {
   claim every worker: Int, beat: Int {
     result.has((worker, beat)) == rules.is_flourishing(turns, worker, beat)

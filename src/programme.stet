@@ -66,9 +66,19 @@ pub fn Programme.turns_of(self, worker: Int) -> List<Turn> {
   @turns.filter(turn => turn.worker == worker)
 }
 
-// Returns the turn in which this worker's toga is out of his tub at this beat, which may be in any
-// loop. The turn's times are moved to that loop.
-pub fn Programme.flourish_at(self, worker: Int, beat: Int) -> Turn? {
+// Returns a beat for each worker on which no tile lies in his toga, but for the old stain. A tile's
+// time in a toga is counted from there, so that none leaves before it has come. Any of his splats
+// would do, but another would string the throws into other circuits.
+pub fn Programme.empty_tub_beats(self) -> List<Int> {
+  var beats = List.filled(@rhythms.size, 0)
+  for turn in @turns { beats[turn.worker] = turn.splat() }
+  beats
+}
+
+// Returns the turn in which this worker is holding his toga up at this beat, which may be in any
+// loop. The turn's times are moved to that loop. He holds it up for only part of his flourish,
+// which goes on while he lowers it.
+pub fn Programme.toga_held_up_at(self, worker: Int, beat: Int) -> Turn? {
   now = @wrap(beat)
   turn = try @turns.first_where(each => each.worker == worker and each.clean < now <= each.lowers())
   Turn { ..turn, clean: turn.clean + beat - now, toss: turn.toss + beat - now }

@@ -43,13 +43,13 @@ fn footfall(programme: Programme, throw: Throw) -> (Int, Int) {
   (throw.from, programme.wrap(throw.stomp))
 }
 
-// A tile's time in a toga, counted from a moment when that toga is empty.
+// A tile's time in a toga, counted from the beat when that tub is empty.
 data Stay { footfall: (Int, Int), arrives: Int, leaves: Int }
 
 // Returns the spot that each throw lands on, which is the first that's free.
 fn choose_spots(contest: Contest) -> Map<(Int, Int), Int> {
   programme = contest.programme
-  empty_at = List.filled_by(programme.rhythms.size, worker => programme.turns_of(worker)[0].clean)
+  empty_at = programme.empty_tub_beats()
   var stays_by_tub = List.filled(programme.rhythms.size, List<Stay>())
   for circuit in contest.others {
     for index, throw in circuit.throws {
@@ -86,12 +86,14 @@ fn under_foot(programme: Programme, throw: Throw) -> List<Int> {
 }
 
 // Whether a worker between the two tubs has his toga up while the tile is over him.
-fn passes_a_flourish(programme: Programme, throw: Throw) -> Bool {
+fn passes_a_held_up_toga(programme: Programme, throw: Throw) -> Bool {
   distance = throw.to - throw.from
   for steps in 1..distance.abs() {
     beat = throw.stomp + throw.flight * steps / distance.abs()
     worker = throw.from + steps * distance.sign()
-    if [beat, beat + 1].any(time => programme.flourish_at(worker, time) is not none) { return true }
+    if [beat, beat + 1].any(time => programme.toga_held_up_at(worker, time) is not none) {
+      return true
+    }
   }
 
   false
@@ -99,9 +101,9 @@ fn passes_a_flourish(programme: Programme, throw: Throw) -> Bool {
 
 // Returns how far an arc bulges above the straight line from the foot to where the tile lands. A
 // longer flight goes higher, but stays below the border. A tile is out of sight while it's behind a
-// spotless toga, so one that passes a flourish goes as high as it can.
+// spotless toga, so one that passes a held-up toga goes as high as it can.
 fn bulge(programme: Programme, throw: Throw, landing_y: Int) -> Int {
-  shortfall = if passes_a_flourish(programme, throw) {
+  shortfall = if passes_a_held_up_toga(programme, throw) {
     0.0
   } else {
     270.0 * F64(0.72).powi(throw.flight - 3)
@@ -142,10 +144,10 @@ fn Route.of(programme: Programme, circuit: Circuit, offset_of: fn(Throw) -> (Int
     (across, down) = offset_of(throw)
     x = layout.tub_x(throw.to) + across
     y = toga.middle + down
-    flourish = programme.flourish_at(throw.to, throw.lands())
-    landing_y = if flourish is none { y } else { y - toga.overhead }
+    held_up = programme.toga_held_up_at(throw.to, throw.lands())
+    landing_y = if held_up is none { y } else { y - toga.overhead }
     path.move(lands, [x, landing_y])
-    if flourish is some(turn) { toga.lower(edit path, turn, [x, y]) }
+    if held_up is some(turn) { toga.lower(edit path, turn, [x, y]) }
     path.hold(ticks(circuit.leaves_after(index, programme.beats)) - slide_ticks)
 
     height = max(bulge(programme, throw, landing_y), clearing_bulge(throw, foot[0], x, landing_y))
