@@ -88,8 +88,11 @@ fn label_cycle(edit labels: List<Size?>, next: [Visit], start: Size) {
   for throw in cycle_from(next, start) { labels[throw] = start }
 }
 
+// A circuit that has yet to be given its kind of dirt.
+data Lap { loops: Int, throws: List<Throw> }
+
 // Each throw of the cycle is made at its first chance after the one before has landed.
-fn unroll(programme: Programme, throws: [Throw], cycle: [Size], dirt: Dirt) -> Circuit {
+fn unroll(programme: Programme, throws: [Throw], cycle: [Size]) -> Lap {
   first = throws[cycle[0]].stomp
   var unrolled = List<Throw>(), now = first
   for index in cycle {
@@ -98,7 +101,7 @@ fn unroll(programme: Programme, throws: [Throw], cycle: [Size], dirt: Dirt) -> C
     now = throw.lands()
   }
 
-  Circuit { dirt, loops: (now - first).ceil_div(programme.beats), throws: unrolled }
+  Lap { loops: (now - first).ceil_div(programme.beats), throws: unrolled }
 }
 
 pub fn of_old_stain(throws: Throws) -> Circuit {
@@ -107,15 +110,15 @@ pub fn of_old_stain(throws: Throws) -> Circuit {
 
 // Gives each kind of dirt about the same number of tiles.
 pub fn of_others(programme: Programme, throws: Throws) -> List<Circuit> {
-  var circuits =
-    cycles(programme, throws.others).map(cycle => unroll(programme, throws.others, cycle, :wine))
+  var laps = cycles(programme, throws.others).map(cycle => unroll(programme, throws.others, cycle))
+  laps.sort_by(lap => -lap.loops)
 
-  circuits.sort_by(circuit => -circuit.loops)
-  var tiles = List.filled(Dirt.all.size, 0)
+  var circuits = List<Circuit>(), tiles = List.filled(Dirt.all.size, 0)
   tiles[Int(Dirt.wine)] = 1  // the old stain
-  for edit circuit in circuits {
-    circuit.dirt = Dirt.all.min_by(dirt => tiles[Int(dirt)]) else panic("there are kinds of dirt")
-    tiles[Int(circuit.dirt)] += circuit.loops
+  for lap in take laps {
+    dirt = Dirt.all.min_by(kind => tiles[Int(kind)]) else panic("there are kinds of dirt")
+    tiles[Int(dirt)] += lap.loops
+    circuits.push(Circuit { dirt, loops: lap.loops, throws: lap.throws })
   }
 
   circuits

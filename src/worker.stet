@@ -21,11 +21,9 @@ const hips = 438
 pub fn footwork(contest: Contest) -> List<List<Foot?>> {
   programme = contest.programme
   var feet = List.filled(programme.rhythms.size, List<Foot?>.filled(programme.beats, none))
-  for circuit in contest.circuits() {
-    for throw in circuit.throws {
-      beat = programme.wrap(throw.stomp)
-      feet[throw.from][beat] = programme.rhythms[throw.from].foot_at(beat)
-    }
+  for throw in contest.throws() {
+    beat = programme.wrap(throw.stomp)
+    feet[throw.from][beat] = programme.rhythms[throw.from].foot_at(beat)
   }
 
   feet
