@@ -54,6 +54,10 @@ def draw_cast(rng):
 for seed in range(int(sys.argv[1]) if sys.argv[1:] else 4):
     time_cast(f"drawn cast {seed}", draw_cast(random.Random(seed)))
 
+# This is the slowest that a search of about 500 casts found.
+pace = "LR" * 3006 + "LR......" * 512 + "LR..." * 644 + "L." * 1859 + "LRL..." * 309
+time_cast("the slowest known", ["LR", pace, "LR", pace, "LR"])
+
 for name, rhythms, beats, stomps in [
     ("a long rest", ["LR" * 100 + "." * 200, "LRL", "LRLRLRLRLRL"], 13_200, 31_960),
     ("a shorter rest", ["LR" * 50 + "." * 100, "LRLRLRLRLRLRL", "LRLRLRLRLRL"], 28_600, 68_400),
